@@ -1,0 +1,16 @@
+# Notes
+
+## Open questions
+- **What does a config file look like?** SPEC.md gives no format. The library reads sections such as `[pool web]` with `key = value` lines, and the server says which keys hold the names of other sections.
+- **Does "every file" include an editor's swap and backup files?** Taken as no. The set is the files directly in the folder whose names end in `.conf` and don't begin with a dot. No other file is read, or restarts the wait.
+- **Is a folder with no config files a valid set?** It has no broken references, but it's more likely a deploy that's half done, so it's rejected. To apply an empty config, leave one empty `.conf` file.
+- **Do version numbers outlive the process?** Taken as no, since the library writes nothing. Each watcher counts from 1.
+
+## Rules that must always hold
+1. My server never gets a config that refers to a name that isn't defined in that same config.
+2. When my files are rejected, I'm told the file and line of every broken reference, and the last good config stays in force.
+3. My files aren't read until they've been left alone for a full quiet interval.
+4. If I save while the files are being read, what was read is thrown away and the wait starts again.
+5. Version numbers only go up, and my server never gets a config that's older than one it has seen.
+6. Once I stop editing, my server hears of the result, once.
+7. The watcher reads only the config folder, and writes nothing.
