@@ -1,0 +1,95 @@
+// Reads one config file, which is made of sections and their settings:
+//
+//     # A comment takes a whole line.
+//     [route checkout]
+//     pool = web
+
+// Where something was written. Lines count from 1.
+pub data Place { file: Text, line: Size }
+
+Place is Shown {
+  fn text(self) -> Text { "{@file}:{@line}" }
+}
+
+// A `key = value` line.
+pub data Setting { key: Text, value: Text, place: Place }
+
+// A `[kind name]` line and the settings below it, in the order written. A key may be repeated.
+pub data Section { kind: Text, name: Text, place: Place, settings: List<Setting> = [] }
+
+// What's wrong with a line that can't be understood.
+pub type LineFault = not_utf8 | bad_header | bad_setting | outside_section
+
+LineFault is Shown {
+  fn text(self) -> Text {
+    match self {
+      :not_utf8 => "the line isn't UTF-8"
+      :bad_header => "expected `[kind name]`"
+      :bad_setting => "expected `key = value`"
+      :outside_section => "the setting comes before any `[kind name]`"
+    }
+  }
+}
+
+pub data BadLine { place: Place, fault: LineFault }
+
+pub data Parsed { sections: List<Section> = [], bad_lines: List<BadLine> = [] }
+
+// Carries on past a bad line, so that one rejection can list all that's wrong.
+pub fn parse(file: Str, contents: [u8]) -> Parsed {
+  var parsed = Parsed {}, scope = Scope.top_of_file
+  for index, line in (contents.strip_prefix(byte_order_mark) else contents).split('\n').list() {
+    place = Place { file, line: index + 1 }
+    match (parse_line(line), scope) {
+      (:blank, _) | (:setting(_, _), :bad_section) => {}
+      (:header(kind, name), _) => {
+        parsed.sections.push(Section { kind, name, place })
+        scope = :section
+      }
+      (:setting(key, value), :section) => {
+        edit section = parsed.sections.last() else panic("a section's header has been read")
+        section.settings.push(Setting { key, value, place })
+      }
+      (:setting(_, _), :top_of_file) => {
+        parsed.bad_lines.push(BadLine { place, fault: :outside_section })
+      }
+      (:bad(fault), _) => {
+        parsed.bad_lines.push(BadLine { place, fault })
+        if line.trim().starts_with("[") { scope = :bad_section }
+      }
+    }
+  }
+
+  parsed
+}
+
+const byte_order_mark = "\u{feff}"
+
+// What the next setting belongs to. Those below a bad header mustn't join the section above it.
+type Scope = top_of_file | section | bad_section
+
+type Line = blank | header(Str, Str) | setting(Str, Str) | bad(LineFault)
+
+fn parse_line(bytes: [u8]) -> Line {
+  trimmed = bytes.trim()
+  if trimmed.is_empty() or trimmed.starts_with("#") { return :blank }
+  line = trimmed.utf8() else return :bad(:not_utf8)
+  if line.starts_with("[") {
+    parse_header(line) else :bad(:bad_header)
+  } else {
+    parse_setting(line) else :bad(:bad_setting)
+  }
+}
+
+fn parse_header(line: Str) -> Line? {
+  inner = try (try line.strip_prefix("[")).strip_suffix("]")
+  if inner.has('[') or inner.has(']') { return none }
+  [kind, name] = inner.words().list() else return none
+  :header(kind, name)
+}
+
+fn parse_setting(line: Str) -> Line? {
+  (before, after) = line.cut('=')
+  [key] = before.words().list() else return none
+  :setting(key, (try after).trim())
+}
