@@ -1,0 +1,162 @@
+// Checks a set of config files as a whole.
+
+import ./syntax { BadLine, Place, Section, Setting }
+
+// Says that in a section of `from_kind`, the value of `key` names a section of `to_kind`.
+pub data ReferenceRule { from_kind: Text, key: Text, to_kind: Text }
+
+// The setting at `place` names the section `[kind name]`.
+pub data Reference { place: Place, kind: Text, name: Text }
+
+// The section at `place` has the same kind and name as the one at `first`.
+pub data Duplicate { place: Place, kind: Text, name: Text, first: Place }
+
+// A reason why a set of files was rejected.
+pub type Problem = broken_reference(Reference) | duplicate(Duplicate) | bad_line(BadLine) | no_files
+
+Problem is Shown {
+  fn text(self) -> Text {
+    match self {
+      :broken_reference(broken) => "{broken.place}: {broken.kind} \"{broken.name}\" isn't defined"
+      :duplicate(again) =>
+        "{again.place}: {again.kind} \"{again.name}\" is already defined at {again.first}"
+      :bad_line(bad) => "{bad.place}: {bad.fault}"
+      :no_files => "the folder has no .conf files"
+    }
+  }
+}
+
+pub data File { name: Text, contents: List<u8> }
+
+// The set may be applied only if it has no problems.
+pub data Checked { sections: List<Section>, problems: List<Problem> }
+
+// Lists the problems by file and then by line.
+pub fn check(files: [File], rules: [ReferenceRule]) -> Checked {
+  // Every broken reference is reported, and nothing else is reported as one.
+  claim every reference: Reference {
+    result.problems.has(:broken_reference(reference))
+      == is_broken(reference, result.sections, rules)
+  }
+
+  claim if result.problems.is_empty() { all_references_resolve(result.sections, rules) }
+
+  var sections = List<Section>(), bad_lines = List<BadLine>()
+  for file in files {
+    parsed = syntax.parse(file.name, file.contents)
+    sections.append(parsed.sections)
+    bad_lines.append(parsed.bad_lines)
+  }
+
+  var problems: List<Problem> = if files.is_empty() { [:no_files] } else { [] }
+  problems.append(bad_lines.map(bad => :bad_line(bad)))
+  problems.append(find_duplicates(sections).map(again => :duplicate(again)))
+  problems.append(find_broken_references(sections, rules).map(broken => :broken_reference(broken)))
+  problems.sort_by(problem => problem.position())
+  proof if problems.is_empty() { resolves_unless_broken(sections, rules) }
+  Checked { sections, problems }
+}
+
+// What a server relies on: whatever name it follows, it finds a section of the right kind.
+pub spec fn all_references_resolve(sections: [Section], rules: [ReferenceRule]) -> Bool {
+  every section in sections {
+    every setting in section.settings {
+      every rule in rules {
+        if rule.from_kind == section.kind and rule.key == setting.key {
+          defines(sections, rule.to_kind, setting.value)
+        }
+      }
+    }
+  }
+}
+
+pub spec fn is_broken(reference: Reference, sections: [Section], rules: [ReferenceRule]) -> Bool {
+  not defines(sections, reference.kind, reference.name)
+    and any section in sections { makes(section, reference, rules) }
+}
+
+spec fn defines(sections: [Section], kind: Str, name: Str) -> Bool {
+  any section in sections { section.kind == kind and section.name == name }
+}
+
+spec fn makes(section: Section, reference: Reference, rules: [ReferenceRule]) -> Bool {
+  any setting in section.settings {
+    setting.place == reference.place and setting.value == reference.name and any rule in rules {
+      rule.from_kind == section.kind and rule.key == setting.key and rule.to_kind == reference.kind
+    }
+  }
+}
+
+proof fn resolves_unless_broken(sections: [Section], rules: [ReferenceRule]) {
+  require every reference: Reference { not is_broken(reference, sections, rules) }
+  claim all_references_resolve(sections, rules)
+
+  prove every section in sections {
+    every setting in section.settings {
+      every rule in rules {
+        if rule.from_kind == section.kind and rule.key == setting.key {
+          defines(sections, rule.to_kind, setting.value)
+        }
+      }
+    }
+  } by {
+    spec reference = Reference { place: setting.place, kind: rule.to_kind, name: setting.value }
+    prove not is_broken(reference, sections, rules)
+    prove if rule.from_kind == section.kind and rule.key == setting.key {
+      makes(section, reference, rules)
+    }
+  }
+}
+
+fn find_broken_references(sections: [Section], rules: [ReferenceRule]) -> List<Reference> {
+  claim every reference: Reference {
+    result.has(reference) == is_broken(reference, sections, rules)
+  }
+
+  defined = Set.of(sections.map(section => (copy section.kind, copy section.name)))
+  var references = List<Reference>()
+  for index, section in sections {
+    invariant every reference: Reference {
+      references.has(reference)
+        == any earlier in sections[..index] { makes(earlier, reference, rules) }
+    }
+
+    references.append(references_in(section, rules))
+  }
+
+  references.filter(reference => not defined.has((reference.kind, reference.name)))
+}
+
+fn references_in(section: Section, rules: [ReferenceRule]) -> List<Reference> {
+  claim every reference: Reference { result.has(reference) == makes(section, reference, rules) }
+
+  section.settings.flat_map(setting => {
+    rules
+      .filter(rule => rule.from_kind == section.kind and rule.key == setting.key)
+      .map(rule => Reference { place: setting.place, kind: rule.to_kind, name: setting.value })
+  })
+}
+
+// A name with two definitions is ambiguous, as when a section is halfway through a move to another
+// file.
+fn find_duplicates(sections: [Section]) -> List<Duplicate> {
+  var first_places = Map<(Text, Text), Place>(), duplicates = List<Duplicate>()
+  for Section { kind, name, place, .. } in sections {
+    if first_places.get((kind, name)) is some(first) {
+      duplicates.push(Duplicate { place, kind, name, first })
+    } else {
+      first_places[(kind, name)] = place
+    }
+  }
+
+  duplicates
+}
+
+fn Problem.position(self) -> (Str, Int) {
+  match self {
+    :broken_reference(Reference { place, .. })
+      | :duplicate(Duplicate { place, .. })
+      | :bad_line(BadLine { place, .. }) => (place.file, place.line)
+    :no_files => ("", 0)
+  }
+}

@@ -1,0 +1,68 @@
+const route_rules: List<ReferenceRule> = [
+  ReferenceRule { from_kind: "route", key: "pool", to_kind: "pool" },
+  ReferenceRule { from_kind: "route", key: "tier", to_kind: "tier" },
+  ReferenceRule { from_kind: "pool", key: "fallback", to_kind: "pool" },
+]
+
+fn check_texts(texts: [(Str, Str)]) -> Checked {
+  check(texts.map(((name, text)) => File { name, contents: copy text.bytes }), route_rules)
+}
+
+fn messages(texts: [(Str, Str)]) -> List<Text> {
+  check_texts(texts).problems.map(problem => "{problem}")
+}
+
+test "a reference may lead to any file of the set" {
+  checked = check_texts([
+    ("pools.conf", "[pool web]"),
+    ("routes.conf", "[route shop]\npool = web\ntier = gold"),
+    ("tiers.conf", "[tier gold]"),
+  ])
+  expect checked.problems == []
+  expect checked.sections.map(section => section.name) == ["web", "shop", "gold"]
+}
+
+test "every problem is listed, by file and line" {
+  expect messages([
+    ("pools.conf", "[pool web]\nfallback = spare\noops\n[pool web]"),
+    ("routes.conf", "[route shop]\npool = api\ntier = gold\n[route blog]\npool = api\n[pool web]"),
+  ])
+    == [
+      `pools.conf:2: pool "spare" isn't defined`,
+      "pools.conf:3: expected `key = value`",
+      `pools.conf:4: pool "web" is already defined at pools.conf:1`,
+      `routes.conf:2: pool "api" isn't defined`,
+      `routes.conf:3: tier "gold" isn't defined`,
+      `routes.conf:5: pool "api" isn't defined`,
+      `routes.conf:6: pool "web" is already defined at pools.conf:1`,
+    ]
+}
+
+test "a name has to match exactly, in a section of the right kind" {
+  name = each("gold", "Web", "", "web web", "web # the main one")
+  expect messages([("a.conf", "[pool web]\n[tier gold]\n[route shop]\npool = {name}")])
+    == ["a.conf:4: pool \"{name}\" isn't defined"]
+}
+
+test "each value of a repeated key is checked" {
+  expect messages([("a.conf", "[pool web]\n[route shop]\npool = web\npool = api\npool = web")])
+    == [`a.conf:4: pool "api" isn't defined`]
+}
+
+test "a key is a reference only in the kind of section that its rule names" {
+  expect messages([("a.conf", "[tier gold]\npool = nowhere")]) == []
+}
+
+test "sections of different kinds may share a name, and references may form a cycle" {
+  expect messages([("a.conf", "[tier a]\n[pool a]\nfallback = b\n[pool b]\nfallback = a")]) == []
+}
+
+test "a section doesn't carry on into the next file" {
+  expect messages([("a.conf", "[route shop]"), ("b.conf", "path = /")])
+    == ["b.conf:1: the setting comes before any `[kind name]`"]
+}
+
+test "a set needs a file, though that may be empty" {
+  expect messages([]) == ["the folder has no .conf files"]
+  expect messages([("a.conf", "")]) == []
+}
