@@ -1,0 +1,64 @@
+// The watcher's only way to the disk.
+
+import file_details
+import io
+import system { FileTime, FsError }
+import tasks
+
+// Both operations only read, and only in the folder that they're given.
+pub port ConfigFolder {
+  // Looks up each config file, without opening it.
+  scan(folder: Path) reads folder within forever -> Listing
+  read(folder: Path, name: Str) reads folder within forever -> ok(List<u8>) | failed(FsError)
+}
+
+// What one scan saw. The files are sorted by name, so two listings are equal unless one changed.
+pub type Listing = listed(List<Entry>) | unreadable(FsError)
+
+pub data Entry { name: Text, state: FileState }
+
+pub type FileState = present(Stamp) | unreadable(FsError)
+
+// `cp -p` and `rsync -t` can keep a file's size and `modified`, but they can't set `changed`. The
+// device and inode show that a link now leads to another file.
+pub data Stamp { size: Int, modified: FileTime, changed: FileTime, device: Int, inode: Int }
+
+pub data RealFolder {}
+
+pub RealFolder is ConfigFolder {
+  fn scan(self, folder: Path) -> ConfigFolder.scan {
+    names = io.list_names(folder) catch e {
+      return if tasks.is_canceled() { :canceled } else { :ok(:unreadable(e.reason)) }
+    }
+
+    :ok(:listed(names
+      .filter(name => is_config(name))
+      .map(name => Entry { name, state: look_up(folder, name) })))
+  }
+
+  fn read(self, folder: Path, name: Str) -> ConfigFolder.read {
+    // Unlike io.read, this doesn't hang on a named pipe.
+    :ok(file_details.open_regular_file("{folder}/{name}").read_all()) catch e {
+      if tasks.is_canceled() { :canceled } else { :failed(e.reason) }
+    }
+  }
+}
+
+// This leaves out editors' swap, lock and backup files.
+fn is_config(name: Str) -> Bool { name.ends_with(".conf") and not name.starts_with(".") }
+
+// Follows a link, but a Path that's built from a name is denied if its link leaves the folder.
+fn look_up(folder: Path, name: Str) -> FileState {
+  found = file_details.metadata("{folder}/{name}", follow: true) catch e {
+    return :unreadable(e.reason)
+  }
+
+  some(file) = found else return :unreadable(:missing)
+  :present(Stamp {
+    size: file.size,
+    modified: file.modified,
+    changed: file.changed,
+    device: file.device,
+    inode: file.inode,
+  })
+}

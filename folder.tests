@@ -1,0 +1,80 @@
+import sim
+import system { FakeDisk }
+
+with Fs, Disk, FileInfo, FileControl = FakeDisk.new(), ConfigFolder = RealFolder {}
+
+fn scan() -> Listing {
+  :ok(listing) = ConfigFolder.scan("conf") else panic("nothing cancels the scan")
+  listing
+}
+
+fn entries() -> List<Entry> {
+  :listed(found) = scan() else panic("the folder exists")
+  found
+}
+
+test "a scan lists just the config files, by name" {
+  for name in ["b.conf", "a.conf", "a.conf~", ".a.conf.swp", ".#a.conf", "4913", "old/c.conf"] {
+    Fs.write_file("conf/{name}", "")
+  }
+
+  expect entries().map(entry => entry.name) == ["a.conf", "b.conf"]
+}
+
+test "a read gives the file, and isn't taken for a change" {
+  Fs.write_file("conf/a.conf", "one")
+  before = scan()
+  sim.sleep(1s)
+  expect ConfigFolder.read("conf", "a.conf") is :ok(contents) and contents == "one".bytes
+  expect scan() == before
+}
+
+type Change = grow | rewrite | rewrite_and_keep_time | replace | add | remove | rename
+
+test "every kind of change shows in the next scan" {
+  Fs.write_file("conf/a.conf", "one")
+  before = scan()
+  original = file_details.metadata("conf/a.conf", follow: true) else panic("it was just written")
+  sim.sleep(1s)
+  match each(Change.all) {
+    :grow => Fs.write_file("conf/a.conf", "one more")
+    :rewrite => Fs.write_file("conf/a.conf", "two")
+    :rewrite_and_keep_time => {
+      Fs.write_file("conf/a.conf", "two")
+      file_details.set_times("conf/a.conf", original.modified, original.accessed)
+    }
+    :replace => io.save("conf/a.conf", "two")
+    :add => Fs.write_file("conf/b.conf", "")
+    :remove => io.remove("conf/a.conf")
+    :rename => io.rename("conf/a.conf", "conf/b.conf")
+  }
+
+  expect scan() != before
+}
+
+test "a link is followed inside the folder, and nowhere else" {
+  Fs.write_file("conf/v1/a", "inside")
+  Fs.write_file("secret", "outside")
+  file_details.make_symlink("v1/a", "conf/a.conf")
+  file_details.make_symlink("../secret", "conf/b.conf")
+  file_details.make_symlink("nowhere", "conf/c.conf")
+  expect entries().map(entry => entry.state)
+    is [:present(Stamp { size: 6, .. }), :unreadable(:denied), :unreadable(:missing)]
+  expect ConfigFolder.read("conf", "a.conf") is :ok(contents) and contents == "inside".bytes
+  expect ConfigFolder.read("conf", "b.conf") is :failed(:denied)
+  expect ConfigFolder.read("conf", "../secret") is :failed(:invalid)
+}
+
+test "a folder or a pipe with a config file's name can't be read" {
+  io.make_folders("conf/a.conf")
+  file_details.make_pipe("conf/b.conf", 0x1a4)
+  expect ConfigFolder.read("conf", "a.conf") is :failed(:is_folder)
+  expect ConfigFolder.read("conf", "b.conf") is :failed(:not_file)
+}
+
+test "a missing folder isn't taken for an empty one" { expect scan() == :unreadable(:missing) }
+
+test "a canceled scan isn't taken for a change" {
+  Fs.write_file("conf/a.conf", "one")
+  expect tasks.limit_waits(0s, () => RealFolder {}.scan("conf")) is :canceled
+}
