@@ -1,5 +1,6 @@
 // Checks a set of config files as a whole.
 
+import ./snapshot { Snapshot, Unreadable }
 import ./syntax { BadLine, Place, Section, Setting }
 
 // Says that in a section of `from_kind`, the value of `key` names a section of `to_kind`.
@@ -12,7 +13,12 @@ pub data Reference { place: Place, kind: Text, name: Text }
 pub data Duplicate { place: Place, kind: Text, name: Text, first: Place }
 
 // A reason why a set of files was rejected.
-pub type Problem = broken_reference(Reference) | duplicate(Duplicate) | bad_line(BadLine) | no_files
+pub type Problem =
+  | broken_reference(Reference)
+  | duplicate(Duplicate)
+  | bad_line(BadLine)
+  | unreadable(Unreadable)
+  | no_files
 
 Problem is Shown {
   fn text(self) -> Text {
@@ -21,34 +27,36 @@ Problem is Shown {
       :duplicate(again) =>
         "{again.place}: {again.kind} \"{again.name}\" is already defined at {again.first}"
       :bad_line(bad) => "{bad.place}: {bad.fault}"
+      :unreadable(failure) => "{failure.file else "the folder"} can't be read: {failure.reason}"
       :no_files => "the folder has no .conf files"
     }
   }
 }
 
-pub data File { name: Text, contents: List<u8> }
-
 // The set may be applied only if it has no problems.
 pub data Checked { sections: List<Section>, problems: List<Problem> }
 
 // Lists the problems by file and then by line.
-pub fn check(files: [File], rules: [ReferenceRule]) -> Checked {
+pub fn check(snapshot: Snapshot, rules: [ReferenceRule]) -> Checked {
   // Every broken reference is reported, and nothing else is reported as one.
   claim every reference: Reference {
     result.problems.has(:broken_reference(reference))
       == is_broken(reference, result.sections, rules)
   }
 
-  claim if result.problems.is_empty() { all_references_resolve(result.sections, rules) }
+  claim if result.problems.is_empty() {
+    all_references_resolve(result.sections, rules) and snapshot.unreadable.is_empty()
+  }
 
   var sections = List<Section>(), bad_lines = List<BadLine>()
-  for file in files {
+  for file in snapshot.files {
     parsed = syntax.parse(file.name, file.contents)
     sections.append(parsed.sections)
     bad_lines.append(parsed.bad_lines)
   }
 
-  var problems: List<Problem> = if files.is_empty() { [:no_files] } else { [] }
+  var problems: List<Problem> = snapshot.unreadable.map(failure => :unreadable(failure))
+  if snapshot.files.is_empty() and snapshot.unreadable.is_empty() { problems.push(:no_files) }
   problems.append(bad_lines.map(bad => :bad_line(bad)))
   problems.append(find_duplicates(sections).map(again => :duplicate(again)))
   problems.append(find_broken_references(sections, rules).map(broken => :broken_reference(broken)))
@@ -157,6 +165,7 @@ fn Problem.position(self) -> (Str, Int) {
     :broken_reference(Reference { place, .. })
       | :duplicate(Duplicate { place, .. })
       | :bad_line(BadLine { place, .. }) => (place.file, place.line)
+    :unreadable(failure) => (failure.file else "", 0)
     :no_files => ("", 0)
   }
 }

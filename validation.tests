@@ -1,3 +1,5 @@
+import ./snapshot { File }
+
 const route_rules: List<ReferenceRule> = [
   ReferenceRule { from_kind: "route", key: "pool", to_kind: "pool" },
   ReferenceRule { from_kind: "route", key: "tier", to_kind: "tier" },
@@ -5,7 +7,8 @@ const route_rules: List<ReferenceRule> = [
 ]
 
 fn check_texts(texts: [(Str, Str)]) -> Checked {
-  check(texts.map(((name, text)) => File { name, contents: copy text.bytes }), route_rules)
+  files = texts.map(((name, text)) => File { name, contents: copy text.bytes })
+  check(Snapshot { files }, route_rules)
 }
 
 fn messages(texts: [(Str, Str)]) -> List<Text> {
@@ -65,4 +68,19 @@ test "a section doesn't carry on into the next file" {
 test "a set needs a file, though that may be empty" {
   expect messages([]) == ["the folder has no .conf files"]
   expect messages([("a.conf", "")]) == []
+}
+
+test "a file that can't be read rejects the set, and the others are still checked" {
+  snapshot = Snapshot {
+    files: [File { name: "a.conf", contents: copy "[route shop]\npool = web".bytes }],
+    unreadable: [Unreadable { file: "b.conf", reason: :denied }],
+  }
+
+  expect check(snapshot, route_rules).problems.map(problem => "{problem}")
+    == [`a.conf:2: pool "web" isn't defined`, "b.conf can't be read: access is denied"]
+}
+
+test "a folder that can't be read isn't called empty" {
+  failure = Unreadable { file: none, reason: :missing }
+  expect check(Snapshot { unreadable: [failure] }, route_rules).problems == [:unreadable(failure)]
 }
