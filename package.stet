@@ -3,4 +3,5 @@ stet 55
 limits
   // The server names the folder at run time. With no other `may` line, nothing can be written.
   may read anything
-  only folder may use files
+  only folder, poller may use files.read
+  nobody may use files except files.read

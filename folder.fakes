@@ -1,0 +1,42 @@
+// A folder in memory, which a test can change at an exact moment.
+
+pub shared type FakeFolder {
+  pub files: Map<Text, FakeFile> = Map(),
+  pub exists: Bool = true,
+  pub saves: Int = 0,
+  // When each read began.
+  pub reads: List<MonotonicTime> = [],
+  // If this is set, every read fails with it.
+  pub read_error: FsError? = none,
+  // The file to save as the next read begins.
+  pub save_during_read: (Text, Text)? = none,
+}
+
+// Every save gives the file a new stamp, even if its size stays the same.
+pub data FakeFile { text: Text, save_number: Int }
+
+pub fn FakeFolder.save(edit self, name: Str, text: Str) {
+  @saves += 1
+  @files[name] = FakeFile { text, save_number: @saves }
+}
+
+pub FakeFolder is ConfigFolder {
+  fn scan(self, _folder: Path) -> ConfigFolder.scan {
+    if not @exists { return :ok(:unreadable(:missing)) }
+    entries = @files.map((name, file) => Entry { name, state: :present(file.stamp()) })
+    :ok(:listed(entries.sorted_by(entry => entry.name[..])))
+  }
+
+  fn read(edit self, _folder: Path, name: Str) -> ConfigFolder.read {
+    @reads.push(Clock.monotonic())
+    if @save_during_read.take() is some((saved, text)) { @save(saved, text) }
+    if @read_error is some(reason) { return :failed(reason) }
+    file = @files.get(name) else return :failed(:missing)
+    :ok(copy file.text.bytes)
+  }
+}
+
+fn FakeFile.stamp(self) -> Stamp {
+  time = FileTime.from_seconds(@save_number)
+  Stamp { size: @text.size, modified: time, changed: time, device: 1, inode: 1 }
+}
