@@ -1,1 +1,74 @@
 // Watches a folder of config files, and hands a server each set whose references all resolve.
+
+import system
+import ./folder { ConfigFolder, RealFolder }
+import ./poller { Poller, Timing }
+import ./snapshot { Snapshot }
+import ./syntax { Section }
+import ./validation { Checked, Problem, ReferenceRule, all_references_resolve }
+
+// A set of files that was accepted. The sections are in order of file name, and then of line.
+pub data Config { version: Int, sections: List<Section> }
+
+// What came of one change to the folder.
+pub type Update =
+  // This config is now in force.
+  | applied(Config)
+  // The files have these problems, and the config that was in force still is.
+  | rejected(List<Problem>)
+
+// Watches one folder. It only polls while a call of `next` is being awaited.
+pub unique type Watcher { poller: Poller, rules: List<ReferenceRule>, in_force: Config? = none }
+  claim if @in_force is some(config) { all_references_resolve(config.sections, @rules) }
+  claim every method { @rules == old @rules and @version() >= (old self).version() }
+
+// The rules say which settings are references. Nothing is read until `next` is called, so the
+// folder needn't exist yet.
+export fn Watcher.new(folder: Str, rules: [ReferenceRule], timing: Timing) -> Watcher {
+  require not folder.is_empty(), "the folder's path is empty"
+  claim result.rules == rules and result.in_force is none
+
+  Watcher { poller: Poller.new(system.any_path(folder), timing), rules }
+}
+
+// Waits until the files have changed and gone quiet, and then applies or rejects them. The first
+// call doesn't wait for a change. It fails only if it's canceled, and the next call then carries on
+// where it stopped, so no update is lost.
+export fn Watcher.next(edit self) waits -> Update fails NoAnswer {
+  claim never uses files except [files.read]
+  claim if succeeds and result is :applied(config) {
+    all_references_resolve(config.sections, @rules)
+      and config.version == (old self).version() + 1
+      and @in_force == config
+  } else {
+    @in_force == old @in_force
+  }
+
+  // The update is the check's verdict on the files that this call read.
+  claim if succeeds {
+    last Poller.next returned read and is_verdict(result, validation.check(read, @rules))
+  }
+
+  snapshot = with ConfigFolder = RealFolder {} { @poller.next() }
+  @apply_if_valid(snapshot)
+}
+
+// Returns the last config that was applied, or none if there hasn't been one.
+export fn Watcher.current(self) -> Config? { @in_force }
+
+spec fn Watcher.version(self) -> Int { @in_force?.version else 0 }
+
+spec fn is_verdict(update: Update, checked: Checked) -> Bool {
+  match update {
+    :applied(config) => checked.problems.is_empty() and config.sections == checked.sections
+    :rejected(problems) => not problems.is_empty() and problems == checked.problems
+  }
+}
+
+fn Watcher.apply_if_valid(edit self, snapshot: Snapshot) -> Update {
+  Checked { sections, problems } = take validation.check(snapshot, @rules)
+  if not problems.is_empty() { return :rejected(problems) }
+  config = Config { version: (@in_force?.version else 0) + 1, sections }
+  @in_force = config
+  :applied(config)
+}

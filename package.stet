@@ -5,3 +5,4 @@ limits
   may read anything
   only folder, poller may use files.read
   nobody may use files except files.read
+  only hotconfig may use system.any_path

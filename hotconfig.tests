@@ -1,0 +1,109 @@
+import io
+import sim
+import system { FakeDisk }
+import tasks
+
+with Fs, Disk, FileInfo, FileControl = FakeDisk.new()
+
+const pool_rule = ReferenceRule { from_kind: "route", key: "pool", to_kind: "pool" }
+
+fn watch() -> Watcher {
+  Watcher.new("conf", [pool_rule], Timing { quiet_interval: 1s, poll_interval: 100ms })
+}
+
+fn save_route(pool: Str) {
+  Fs.write_file("conf/routes.conf", "[route shop]\npool = {pool}\n")
+}
+
+fn save_pool(pool: Str) { Fs.write_file("conf/pools.conf", "[pool {pool}]\n") }
+
+fn Config.summary(self) -> Text {
+  "v{@version}: {@sections.map(section => section.name).join(" ")}"
+}
+
+// Describes the next update, or says "nothing" if none comes in time.
+fn Watcher.await_for(edit self, time: Duration) -> Text {
+  match tasks.limit_waits(time, () => @next()) catch NoAnswer {} { return "nothing" } {
+    :applied(config) => config.summary()
+    :rejected(problems) => problems.map(problem => "{problem}").join("; ")
+  }
+}
+
+// Returns a watcher that has applied its first config.
+fn watch_good_files() -> Watcher {
+  save_pool("web")
+  save_route("web")
+  var watcher = watch()
+  expect watcher.current() is none
+  expect watcher.await_for(1m) == "v1: web shop"
+  watcher
+}
+
+test "a rename across two files is applied as one change" {
+  var watcher = watch_good_files()
+  save_route("api")
+  expect watcher.await_for(500ms) == "nothing"
+  save_pool("api")
+  expect watcher.await_for(1m) == "v2: api shop"
+  expect watcher.await_for(1m) == "nothing"
+}
+
+test "a rename that stops halfway is rejected, and the last good config stays in force" {
+  var watcher = watch_good_files()
+  save_pool("api")
+  expect watcher.await_for(1m) == `routes.conf:2: pool "web" isn't defined`
+  expect watcher.current()?.summary() == "v1: web shop"
+  expect watcher.await_for(1m) == "nothing"
+
+  save_route("api")
+  expect watcher.await_for(1m) == "v2: api shop"
+  expect watcher.current()?.summary() == "v2: api shop"
+}
+
+test "going back to the old files gives a new version" {
+  var watcher = watch_good_files()
+  io.remove("conf/pools.conf")
+  expect watcher.await_for(1m) == `routes.conf:2: pool "web" isn't defined`
+  save_pool("web")
+  expect watcher.await_for(1m) == "v2: web shop"
+}
+
+test "a server that was busy gets the newest files, and not those in between" {
+  var watcher = watch_good_files()
+  for pool in ["second", "third"] {
+    sim.sleep(10s)
+    save_pool(pool)
+    save_route(pool)
+  }
+
+  expect watcher.await_for(1m) == "v2: third shop"
+}
+
+test "an editor's swap file doesn't hold up a change" {
+  var watcher = watch_good_files()
+  Fs.write_file("conf/tiers.conf", "[tier gold]")
+  updates = [1, 2, 3, 4].map(n => {
+    Fs.write_file("conf/.routes.conf.swp", "x".repeat(n))
+    watcher.await_for(400ms)
+  })
+
+  expect updates.filter(update => update != "nothing") == ["v2: web shop gold"]
+}
+
+test "a watcher can start before its folder is ready" {
+  var watcher = watch()
+  expect watcher.await_for(1m) == "the folder can't be read: no such file or folder"
+  io.make_folders("conf")
+  expect watcher.await_for(1m) == "the folder has no .conf files"
+  expect watcher.current() is none
+  save_pool("web")
+  expect watcher.await_for(1m) == "v1: web"
+}
+
+test "a file that can't be read keeps the others from being applied" {
+  var watcher = watch_good_files()
+  Fs.denied = ["conf/routes.conf"]
+  expect watcher.await_for(1m) == "routes.conf can't be read: access is denied"
+  Fs.denied = []
+  expect watcher.await_for(1m) == "v2: web shop"
+}
