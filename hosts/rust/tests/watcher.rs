@@ -1,0 +1,207 @@
+//! Calls the library on real folders, with the real clock.
+mod common;
+
+use common::Folder;
+use std::future::Future;
+use std::os::unix::fs::symlink;
+use std::pin::pin;
+use std::task::{Context, Poll, Waker};
+use std::time::{Duration, Instant};
+use std::{fs, process::Command, thread};
+use stet_hotconfig::{stet, Config, Problem, ReferenceRule, Timing, Update, Watcher};
+
+const QUIET: Duration = Duration::from_millis(30);
+const PATIENCE: Duration = Duration::from_secs(60);
+
+fn watch(folder: &Folder) -> Watcher {
+    let rule =
+        ReferenceRule { from_kind: "route".into(), key: "pool".into(), to_kind: "pool".into() };
+    let timing =
+        Timing { quiet_interval: QUIET.into(), poll_interval: stet::Micros::from_millis(3) };
+    Watcher::new(folder.path.to_str().unwrap(), &[rule], &timing).unwrap()
+}
+
+/// Drops the call if it isn't done in time, as a `select!` with a timer would.
+fn next_within(watcher: &mut Watcher, time: Duration) -> Option<Update> {
+    let deadline = Instant::now() + time;
+    let mut call = pin!(watcher.next());
+    loop {
+        match call.as_mut().poll(&mut Context::from_waker(Waker::noop())) {
+            Poll::Ready(update) => return Some(update.unwrap()),
+            Poll::Pending if Instant::now() >= deadline => return None,
+            Poll::Pending => thread::sleep(Duration::from_millis(1)),
+        }
+    }
+}
+
+fn applied(watcher: &mut Watcher) -> Config {
+    match next_within(watcher, PATIENCE) {
+        Some(Update::Applied(config)) => config,
+        other => panic!("expected a config, but got {other:?}"),
+    }
+}
+
+fn rejected(watcher: &mut Watcher) -> Vec<Problem> {
+    match next_within(watcher, PATIENCE) {
+        Some(Update::Rejected(problems)) => problems,
+        other => panic!("expected a rejection, but got {other:?}"),
+    }
+}
+
+fn names(config: &Config) -> Vec<&str> {
+    config.sections.iter().map(|section| section.name.as_str()).collect()
+}
+
+#[test]
+fn a_half_done_rename_is_rejected_until_it_is_finished() {
+    let folder = Folder::new("rename");
+    folder.save("pools.conf", "[pool web]");
+    folder.save("routes.conf", "[route shop]\npool = web");
+    let mut watcher = watch(&folder);
+    let started = Instant::now();
+    let first = applied(&mut watcher);
+    assert!(started.elapsed() >= QUIET);
+    assert_eq!((first.version, names(&first)), (1, vec!["web", "shop"]));
+
+    folder.save("pools.conf", "[pool api]");
+    let [Problem::BrokenReference(broken)] = &rejected(&mut watcher)[..] else {
+        panic!("expected one broken reference")
+    };
+    assert_eq!((&*broken.place.file, broken.place.line, &*broken.name), ("routes.conf", 2, "web"));
+    assert_eq!(watcher.current().unwrap(), Some(first));
+
+    folder.save("routes.conf", "[route shop]\npool = api");
+    let second = applied(&mut watcher);
+    assert_eq!((second.version, names(&second)), (2, vec!["api", "shop"]));
+    assert_eq!(next_within(&mut watcher, QUIET * 4), None);
+}
+
+#[test]
+fn no_update_is_lost_when_calls_are_dropped() {
+    let folder = Folder::new("dropped");
+    let mut watcher = watch(&folder);
+    for version in 1..=20 {
+        folder.save("pools.conf", &format!("[pool p{version}]"));
+        let deadline = Instant::now() + PATIENCE;
+        let time_per_call = Duration::from_millis(version as u64 % 5);
+        let update = loop {
+            assert!(Instant::now() < deadline, "version {version} never came");
+            if let Some(update) = next_within(&mut watcher, time_per_call) {
+                break update;
+            }
+        };
+        let Update::Applied(config) = update else { panic!("{update:?}") };
+        assert_eq!((config.version, names(&config)), (version, vec![&*format!("p{version}")]));
+    }
+}
+
+#[test]
+fn configs_are_whole_and_in_order_while_another_thread_edits() {
+    const EDITS: u64 = 60;
+    let folder = Folder::new("race");
+    let mut watcher = watch(&folder);
+    thread::scope(|scope| {
+        // The pauses fall on both sides of the quiet interval.
+        scope.spawn(|| {
+            for edit in 1..=EDITS {
+                folder.save("routes.conf", &format!("[route {edit}]\npool = {edit}"));
+                thread::sleep(Duration::from_millis(edit * 7 % 45));
+                folder.save("pools.conf", &format!("[pool {edit}]"));
+                thread::sleep(Duration::from_millis(25 + edit % 20));
+            }
+        });
+
+        let (mut version, mut newest_edit) = (0, 0);
+        while newest_edit < EDITS {
+            let Update::Applied(config) = next_within(&mut watcher, PATIENCE).unwrap() else {
+                continue;
+            };
+            let [pool, route] = names(&config)[..] else { panic!("{config:?}") };
+            let edit = pool.parse().unwrap();
+            assert_eq!((config.version, route), (version + 1, pool));
+            assert!(edit > newest_edit);
+            (version, newest_edit) = (config.version, edit);
+        }
+    });
+}
+
+#[test]
+fn an_edit_that_keeps_the_size_and_the_modified_time_is_noticed() {
+    let folder = Folder::new("same-time");
+    let file = folder.path.join("pools.conf");
+    folder.save("pools.conf", "[pool one]");
+    let modified = fs::metadata(&file).unwrap().modified().unwrap();
+    let mut watcher = watch(&folder);
+    applied(&mut watcher);
+
+    fs::write(&file, "[pool two]").unwrap();
+    fs::File::open(&file).unwrap().set_modified(modified).unwrap();
+    assert_eq!(names(&applied(&mut watcher)), ["two"]);
+}
+
+/// Kubernetes updates a mounted ConfigMap in this way.
+#[test]
+fn swapping_a_link_inside_the_folder_is_a_change() {
+    let folder = Folder::new("swap");
+    let mut watcher = watch(&folder);
+    symlink("..data/pools.conf", folder.path.join("pools.conf")).unwrap();
+    for release in ["one", "two"] {
+        fs::create_dir(folder.path.join(release)).unwrap();
+        folder.save(&format!("{release}/pools.conf"), &format!("[pool {release}]"));
+        symlink(release, folder.path.join("..next")).unwrap();
+        fs::rename(folder.path.join("..next"), folder.path.join("..data")).unwrap();
+        assert_eq!(names(&applied(&mut watcher)), [release]);
+    }
+}
+
+#[test]
+fn a_link_out_of_the_folder_is_refused_and_a_pipe_does_not_hang() {
+    let folder = Folder::new("odd-files");
+    folder.save("../secret", "[pool secret]");
+    symlink("../secret", folder.path.join("a.conf")).unwrap();
+    symlink(folder.path.with_file_name("secret"), folder.path.join("b.conf")).unwrap();
+    assert!(Command::new("mkfifo").arg(folder.path.join("c.conf")).status().unwrap().success());
+    let messages: Vec<String> =
+        rejected(&mut watch(&folder)).iter().map(Problem::to_string).collect();
+    assert_eq!(
+        messages,
+        [
+            "a.conf can't be read: access is denied",
+            "b.conf can't be read: access is denied",
+            "c.conf can't be read: it's a pipe, a socket or a device that can't be used here",
+        ]
+    );
+}
+
+#[test]
+fn a_large_set_is_checked_in_full() {
+    const FILES: usize = 500;
+    const SECTIONS_PER_FILE: usize = 200;
+    let folder = Folder::new("large");
+    let mut pools = String::new();
+    for file in 0..FILES {
+        let mut routes = String::new();
+        for n in 0..SECTIONS_PER_FILE {
+            routes += &format!("[route r{file}-{n}]\npool = p{file}-{n}\n");
+            pools += &format!("[pool p{file}-{n}]\n");
+        }
+        folder.save(&format!("routes-{file}.conf"), &routes);
+    }
+
+    let mut watcher = watch(&folder);
+    assert_eq!(rejected(&mut watcher).len(), FILES * SECTIONS_PER_FILE);
+    folder.save("pools.conf", &pools);
+    assert_eq!(applied(&mut watcher).sections.len(), 2 * FILES * SECTIONS_PER_FILE);
+}
+
+#[test]
+fn bad_arguments_are_refused() {
+    let refusal = |folder, timing| Watcher::new(folder, &[], &timing).err().map(|error| error.kind);
+    for (folder, timing) in [
+        ("", Timing::default()),
+        ("conf", Timing { quiet_interval: stet::Micros(0), ..Timing::default() }),
+        ("conf", Timing { poll_interval: stet::Micros(-1), ..Timing::default() }),
+    ] {
+        assert_eq!(refusal(folder, timing), Some(stet::ErrorKind::InvalidArgument));
+    }
+}
