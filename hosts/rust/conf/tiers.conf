@@ -1,0 +1,5 @@
+[tier free]
+rate = 10/s
+
+[tier gold]
+rate = 500/s

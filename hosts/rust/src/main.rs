@@ -1,0 +1,89 @@
+//! A toy server. It reads request paths from standard input and says where each would go, while its
+//! routes, pools and rate tiers are reloaded from a folder.
+use std::sync::{Arc, RwLock};
+use std::{convert::Infallible, env, error::Error, io, process, thread};
+use stet_hotconfig::{stet, Config, ReferenceRule, Section, Timing, Update, Watcher};
+
+fn main() -> Result<(), Box<dyn Error>> {
+    let folder = env::args().nth(1).ok_or("usage: router FOLDER")?;
+    let rules = ["pool", "tier"].map(|kind| ReferenceRule {
+        from_kind: "route".into(),
+        key: kind.into(),
+        to_kind: kind.into(),
+    });
+    let mut watcher = Watcher::new(&folder, &rules, &Timing::default())?;
+
+    // There's nothing to serve until the first config has been applied.
+    let first = stet::block_on(next_config(&mut watcher))?;
+    announce(&first);
+    let in_force = Arc::new(RwLock::new(first));
+
+    let shared = Arc::clone(&in_force);
+    thread::spawn(move || {
+        let Err(error) = stet::block_on(reload(watcher, &shared));
+        eprintln!("the watcher stopped: {error}");
+        process::exit(1);
+    });
+
+    for path in io::stdin().lines() {
+        println!("{}", route(&in_force.read().unwrap(), &path?));
+    }
+    Ok(())
+}
+
+/// A server with an executor would spawn this as a task.
+async fn reload(
+    mut watcher: Watcher,
+    in_force: &RwLock<Config>,
+) -> Result<Infallible, stet::CallError> {
+    loop {
+        let config = next_config(&mut watcher).await?;
+        let mut current = in_force.write().unwrap();
+        *current = config;
+        announce(&current);
+    }
+}
+
+/// Tells the operator about each rejected set on the way.
+async fn next_config(watcher: &mut Watcher) -> Result<Config, stet::CallError> {
+    loop {
+        match watcher.next().await? {
+            Update::Applied(config) => return Ok(config),
+            Update::Rejected(problems) => {
+                problems.iter().for_each(|problem| println!("rejected: {problem}"))
+            }
+        }
+    }
+}
+
+fn announce(config: &Config) {
+    println!("applied version {}", config.version);
+}
+
+fn route(config: &Config, path: &str) -> String {
+    let best = sections(config, "route")
+        .flat_map(|route| values(route, "prefix").map(move |prefix| (prefix, route)))
+        .filter(|(prefix, _)| path.starts_with(prefix))
+        .max_by_key(|(prefix, _)| prefix.len());
+    let Some((_, route)) = best else { return format!("{path} -> no route") };
+
+    // Lists one setting of the sections of a kind that the route refers to.
+    let follow = |kind, key| {
+        let targets = values(route, kind).map(|name| {
+            sections(config, kind)
+                .find(|section| section.name == name)
+                .expect("an applied config defines every name that it refers to")
+        });
+        targets.flat_map(|target| values(target, key)).collect::<Vec<_>>().join(", ")
+    };
+    format!("{path} -> [{}] at [{}]", follow("pool", "server"), follow("tier", "rate"))
+}
+
+fn sections<'a>(config: &'a Config, kind: &'a str) -> impl Iterator<Item = &'a Section> {
+    config.sections.iter().filter(move |section| section.kind == kind)
+}
+
+fn values<'a>(section: &'a Section, key: &'a str) -> impl Iterator<Item = &'a str> {
+    let settings = section.settings.iter().filter(move |setting| setting.key == key);
+    settings.map(|setting| setting.value.as_str())
+}

@@ -1,0 +1,50 @@
+//! Runs the toy server on a copy of its sample folder, and edits that as an operator would.
+mod common;
+
+use common::Folder;
+use std::io::{BufRead, BufReader, Write};
+use std::process::{Command, Stdio};
+use std::{sync::mpsc, thread, time::Duration};
+
+const POOLS: &str = include_str!("../conf/pools.conf");
+const ROUTES: &str = include_str!("../conf/routes.conf");
+const TIERS: &str = include_str!("../conf/tiers.conf");
+
+#[test]
+fn requests_use_the_last_good_config() {
+    let folder = Folder::new("router");
+    folder.save("pools.conf", POOLS);
+    folder.save("routes.conf", ROUTES);
+    folder.save("tiers.conf", TIERS);
+
+    let mut router = Command::new(env!("CARGO_BIN_EXE_router"))
+        .arg(&folder.path)
+        .stdin(Stdio::piped())
+        .stdout(Stdio::piped())
+        .spawn()
+        .unwrap();
+    let mut requests = router.stdin.take().unwrap();
+    let output = BufReader::new(router.stdout.take().unwrap());
+    let (sender, lines) = mpsc::channel();
+    thread::spawn(move || output.lines().try_for_each(|line| sender.send(line.unwrap())));
+    let next_line = || lines.recv_timeout(Duration::from_secs(60)).unwrap();
+    let mut ask = |path| {
+        writeln!(requests, "{path}").unwrap();
+        next_line()
+    };
+
+    assert_eq!(next_line(), "applied version 1");
+    assert_eq!(ask("/hats"), "/hats -> [10.0.0.1:80, 10.0.0.2:80] at [10/s]");
+    assert_eq!(ask("hats"), "hats -> no route");
+
+    folder.save("routes.conf", &ROUTES.replace("payments", "billing"));
+    assert_eq!(next_line(), "rejected: routes.conf:9: pool \"billing\" isn't defined");
+    assert_eq!(ask("/checkout"), "/checkout -> [10.0.1.1:443] at [500/s]");
+
+    folder.save("pools.conf", &format!("{POOLS}[pool billing]\nserver = 10.0.2.1:443\n"));
+    assert_eq!(next_line(), "applied version 2");
+    assert_eq!(ask("/checkout"), "/checkout -> [10.0.2.1:443] at [500/s]");
+
+    drop(requests);
+    assert!(router.wait().unwrap().success());
+}
