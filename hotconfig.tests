@@ -107,3 +107,23 @@ test "a file that can't be read keeps the others from being applied" {
   Fs.denied = []
   expect watcher.await_for(1m) == "v2: web shop"
 }
+
+test "whatever fails, only whole configs are applied, in order, and the last one arrives" {
+  var watcher = watch_good_files()
+  (during, _) = simulate(
+    () => tasks.all(
+      () => [1, 2, 3].map(_ => watcher.await_for(2s)),
+      () => for pool in ["second", "third"] {
+        save_route(pool)
+        sim.sleep(300ms)
+        save_pool(pool)
+        sim.sleep(1100ms)
+      },
+    )
+  )
+  updates = during + [1, 2, 3].map(_ => watcher.await_for(1m))
+
+  expect updates.filter(update => update.starts_with("v")) is ["v2: third shop"]
+    | ["v2: second shop", "v3: third shop"]
+  expect watcher.current()?.sections[0].name == "third"
+}

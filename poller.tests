@@ -109,3 +109,89 @@ test "a snapshot whose read was canceled comes from the next call" {
   expect poller.next() fails NoAnswer {}
   expect poller.next().texts() == ["a1", "b1"]
 }
+
+// Each operation takes its time, so that a save can land on either side of it.
+type SlowFolder { delay: Duration }
+
+SlowFolder is ConfigFolder {
+  fn scan(self, folder: Path) -> ConfigFolder.scan { @slowly(() => ConfigFolder.scan(folder)) }
+
+  fn read(self, folder: Path, name: Str) -> ConfigFolder.read {
+    @slowly(() => ConfigFolder.read(folder, name))
+  }
+}
+
+fn SlowFolder.slowly<T: Owned>(self, operation: fn() -> T) -> T {
+  _ = tasks.sleep(@delay)
+  answer = operation()
+  _ = tasks.sleep(@delay)
+  answer
+}
+
+test "a snapshot isn't lost to a cancel that comes just as it's ready" {
+  var poller = start()
+  with ConfigFolder = SlowFolder { delay: 100ms } {
+    // The scan that follows the reads has its answer at 1900ms, and returns it at 2000ms.
+    expect poller.is_silent_for(1950ms)
+    expect poller.next().texts() == ["a1", "b1"]
+  }
+}
+
+type Tenths = Int where 0 <= it <= 25
+data Save { pause: Tenths, is_first_file: Bool }
+type Saves = List<Save> where it.size <= 8
+
+// What the files held, from one save until the next.
+data Period { texts: List<Text>, from: MonotonicTime }
+
+fn edit_files(saves: Saves) -> List<Period> {
+  var periods: List<Period> = [Period { texts: ["a1", "b1"], from: Clock.monotonic() }]
+  for number, save in saves {
+    sim.sleep(100ms * save.pause)
+    ConfigFolder.save(if save.is_first_file { "a.conf" } else { "b.conf" }, "save {number}")
+    texts = ConfigFolder.files.map((_, file) => copy file.text)
+    periods.push(Period { texts, from: Clock.monotonic() })
+  }
+
+  periods
+}
+
+// Cancels each call that takes longer than `patience`, and calls again.
+fn collect_snapshots(take poller: Poller, patience: Duration) -> List<(List<Text>, MonotonicTime)> {
+  var snapshots = List<(List<Text>, MonotonicTime)>()
+  end = Clock.monotonic() + 30s
+  while Clock.monotonic() < end {
+    snapshot = tasks.limit_waits(patience, () => poller.next()) catch NoAnswer {} { continue }
+    snapshots.push((snapshot.texts(), Clock.monotonic()))
+  }
+
+  snapshots
+}
+
+test "whenever the saves come, each snapshot is a newer state that lasted a quiet interval" (
+  saves: Saves,
+) {
+  poller = start()
+  folder = SlowFolder { delay: each(0s, 70ms) }
+  patience = each(730ms, 30s)
+  (snapshots, periods) = tasks.all(
+    () => with ConfigFolder = folder { collect_snapshots(poller, patience) },
+    () => edit_files(saves),
+  )
+
+  var newest = -1
+  for (texts, arrived) in snapshots {
+    at = periods.find_where(period => period.texts == texts) else panic("{texts} is a mixture")
+    expect at > newest and arrived - periods[at].from >= 1s
+    if periods.get(at + 1) is some(following) {
+      expect following.from - periods[at].from >= 1s
+
+      // Only a save after the last look at the folder can have been missed.
+      expect following.from >= arrived - folder.delay
+    }
+
+    newest = at
+  }
+
+  expect newest == periods.size - 1
+}
