@@ -9,7 +9,10 @@ import tasks
 pub port ConfigFolder {
   // Looks up each config file, without opening it.
   scan(folder: Path) reads folder within forever -> Listing
-  read(folder: Path, name: Str) reads folder within forever -> ok(List<u8>) | failed(FsError)
+
+  // This doesn't wait, since a server that cancels the call at each wait would then never get to
+  // the end of a large set.
+  read(folder: Path, name: Str) reads folder -> ok(List<u8>) | failed(FsError)
 }
 
 // What one scan saw. The files are sorted by name, so two listings are equal unless one changed.
@@ -37,11 +40,14 @@ pub RealFolder is ConfigFolder {
   }
 
   fn read(self, folder: Path, name: Str) -> ConfigFolder.read {
-    // Unlike io.read, this doesn't hang on a named pipe.
-    :ok(file_details.open_regular_file("{folder}/{name}").read_all()) catch e {
-      if tasks.is_canceled() { :canceled } else { :failed(e.reason) }
-    }
+    :ok(read_without_waiting("{folder}/{name}")) catch e { :failed(e.reason) }
   }
+}
+
+// Unlike io.read, this doesn't hang on a named pipe.
+fn read_without_waiting(path: Path) -> List<u8> fails io.Error {
+  file = file_details.open_regular_file(path)
+  file.read_exact(0, file.size()) else fail file.error(:changed)
 }
 
 // This leaves out editors' swap, lock and backup files.

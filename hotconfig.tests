@@ -121,7 +121,7 @@ test "whatever fails, only whole configs are applied, in order, and the last one
       },
     )
   )
-  updates = during + [1, 2, 3].map(_ => watcher.await_for(1m))
+  updates = during + [1, 2, 3].map(_ => watcher.await_for(2s))
 
   expect updates.filter(update => update.starts_with("v")) is ["v2: third shop"]
     | ["v2: second shop", "v3: third shop"]

@@ -17,8 +17,12 @@ pub type Poller {
   pub readonly folder: Path,
   poll_interval: Interval,
   debouncer: Debouncer,
+  unconfirmed: Reading? = none,
   reported: Report? = none,
 }
+
+// A snapshot, and what the scan just before it saw. It stands only if the next scan sees the same.
+data Reading { listing: Listing, snapshot: Snapshot }
 
 // Enough about the last snapshot to tell whether another would be news.
 data Report { listing: Listing, unreadable: List<Unreadable> }
@@ -40,52 +44,73 @@ pub fn Poller.next(edit self) -> Snapshot fails NoAnswer {
 
   loop {
     if @poll() is some(snapshot) { return snapshot }
-    if tasks.sleep(@poll_interval) is not :woke { fail NoAnswer {} }
+    if @unconfirmed is none and tasks.sleep(@poll_interval) is not :woke { fail NoAnswer {} }
   }
 }
 
+// Scans the folder once. That either settles the last poll's reading, or may lead to a new one.
 fn Poller.poll(edit self) -> Snapshot? fails NoAnswer {
   claim @folder == old @folder
   claim before ConfigFolder.scan(scanned) { scanned == old @folder }
   claim before ConfigFolder.read(read_from, _) { read_from == old @folder }
 
-  // Files are read only when the latest scan has found the folder quiet.
-  claim before ConfigFolder.read(_, _) { last Debouncer.observe returned true }
-  claim before Debouncer.observe(_, observed) { last scan returned latest and observed == latest }
-
-  // A snapshot is kept only if a scan followed the reads, and neither it nor they saw a change.
-  claim if succeeds and result is not none {
-    after ConfigFolder.read returned _ { ConfigFolder.scan called }
+  // The debouncer sees every scan, and files are read only when it has just found the folder quiet.
+  claim if succeeds {
+    ConfigFolder.scan.calls.size == 1 and Debouncer.observe.calls.size == 1
   }
 
-  claim if succeeds and result is not none {
-    every ConfigFolder.scan returned first {
-      every ConfigFolder.scan returned second { first == second }
+  claim before Debouncer.observe(_, observed) {
+    last ConfigFolder.scan returned :ok(seen) and observed.listing == seen
+  }
+
+  claim before ConfigFolder.read(_, _) { last Debouncer.observe returned true }
+
+  // A read that sees a change starts the wait again.
+  claim if ConfigFolder.read returned :failed(:changed | :missing) {
+    @unconfirmed is none and @debouncer.history.is_empty()
+  }
+
+  // Any other is held until the next scan, and is thrown away if that sees a change.
+  claim if @unconfirmed is some(reading) {
+    (old @unconfirmed == reading
+        or (last read_all returned some(read) and read == reading.snapshot))
+      and every ConfigFolder.scan returned answer {
+        if answer is :ok(seen) { reading.listing == seen }
+      }
+  }
+
+  claim if succeeds and result is some(snapshot) {
+    old @unconfirmed is some(reading)
+      and reading.snapshot == snapshot
+      and last ConfigFolder.scan returned :ok(seen)
+      and reading.listing == seen
+  }
+
+  latest = scan(@folder)
+  is_quiet = @debouncer.observe(latest)
+  if @unconfirmed is some(reading) and reading.listing != latest.listing { @unconfirmed = none }
+
+  // Nobody receives the result of a canceled call, so it mustn't give out a snapshot.
+  if tasks.is_canceled() { fail NoAnswer {} }
+
+  if @unconfirmed.take() is some(reading) { return @report(reading) }
+
+  if is_quiet and not @has_read_in_full(latest.listing) {
+    match read_all(@folder, latest.listing) {
+      some(snapshot) => @unconfirmed = Reading { listing: latest.listing, snapshot }
+      none => @debouncer.restart()
     }
   }
 
-  claim if succeeds and result is not none {
-    ConfigFolder.read never returned :failed(:changed | :missing)
-  }
+  none
+}
 
-  // Otherwise the wait starts again.
-  claim if read_if_unchanged returned none { @debouncer.history.is_empty() }
-
-  latest = scan(@folder)
-  if not @debouncer.observe(latest) or @has_read_in_full(latest.listing) { return none }
-
-  snapshot = read_if_unchanged(@folder, latest.listing) else {
-    @debouncer.restart()
-    return none
-  }
-
-  // Nobody receives the result of a canceled call, so it mustn't be recorded as reported.
-  if tasks.is_canceled() { fail NoAnswer {} }
-
-  // A failure such as too many open files can pass without any change to the folder. So the read is
-  // tried again after each quiet interval, but the same failure is only reported once.
+// A failure such as too many open files can pass without any change to the folder. So the read is
+// tried again after each quiet interval, but the same failure is only reported once.
+fn Poller.report(edit self, take reading: Reading) -> Snapshot? {
+  Reading { listing, snapshot } = take reading
   if not snapshot.unreadable.is_empty() { @debouncer.restart() }
-  report = Report { listing: latest.listing, unreadable: snapshot.unreadable }
+  report = Report { listing, unreadable: snapshot.unreadable }
   if @reported == report { return none }
   @reported = report
   snapshot
@@ -101,13 +126,8 @@ fn scan(folder: Path) -> Scan fails NoAnswer {
   Scan { listing, started, ended: Clock.monotonic() }
 }
 
-fn read_if_unchanged(folder: Path, listing: Listing) -> Snapshot? fails NoAnswer {
-  snapshot = try read_all(folder, listing)
-  if scan(folder).listing == listing { snapshot } else { none }
-}
-
 // Returns none if a read shows that a file has changed since it was listed.
-fn read_all(folder: Path, listing: Listing) -> Snapshot? fails NoAnswer {
+fn read_all(folder: Path, listing: Listing) -> Snapshot? {
   entries = match listing {
     :listed(entries) => entries
     :unreadable(reason) => return Snapshot { unreadable: [Unreadable { file: none, reason }] }
@@ -125,7 +145,6 @@ fn read_all(folder: Path, listing: Listing) -> Snapshot? fails NoAnswer {
       :ok(contents) => snapshot.files.push(File { name, contents })
       :failed(:changed | :missing) => return none
       :failed(reason) => snapshot.unreadable.push(Unreadable { file: name, reason })
-      :timed_out | :canceled | :malformed => fail NoAnswer {}
     }
   }
 

@@ -56,7 +56,7 @@ test "a save during the read starts the wait again" {
   (name, expected) = each(("a.conf", "new b1"), ("b.conf", "a1 new"), ("c.conf", "a1 b1 new"))
   ConfigFolder.save_during_read = (name, "new")
   (snapshot, waited) = poller.timed_next()
-  expect snapshot.texts().join(" ") == expected and waited == 2100ms
+  expect snapshot.texts().join(" ") == expected and waited == 2s
 }
 
 test "a change that only the read saw starts the wait again too" {
@@ -103,38 +103,41 @@ test "calls that are each canceled early still add up to a quiet interval" {
   expect poller.timed_next().1 == 0s
 }
 
-test "a snapshot whose read was canceled comes from the next call" {
-  var poller = start()
-  ConfigFolder.read.answer_next(:canceled)
-  expect poller.next() fails NoAnswer {}
-  expect poller.next().texts() == ["a1", "b1"]
-}
-
-// Each operation takes its time, so that a save can land on either side of it.
+// Each scan takes its time, so that a save or a cancel can land on either side of it.
 type SlowFolder { delay: Duration }
 
 SlowFolder is ConfigFolder {
-  fn scan(self, folder: Path) -> ConfigFolder.scan { @slowly(() => ConfigFolder.scan(folder)) }
+  forward read
 
-  fn read(self, folder: Path, name: Str) -> ConfigFolder.read {
-    @slowly(() => ConfigFolder.read(folder, name))
+  fn scan(self, folder: Path) -> ConfigFolder.scan {
+    _ = tasks.sleep(@delay)
+    answer = ConfigFolder.scan(folder)
+    _ = tasks.sleep(@delay)
+    answer
   }
 }
 
-fn SlowFolder.slowly<T: Owned>(self, operation: fn() -> T) -> T {
-  _ = tasks.sleep(@delay)
-  answer = operation()
-  _ = tasks.sleep(@delay)
-  answer
-}
-
-test "a snapshot isn't lost to a cancel that comes just as it's ready" {
+// Cancels the scan that follows the reads. That begins at 1400ms, and has its answer at 1500ms.
+fn start_and_cancel_after_reading() -> Poller {
   var poller = start()
   with ConfigFolder = SlowFolder { delay: 100ms } {
-    // The scan that follows the reads has its answer at 1900ms, and returns it at 2000ms.
-    expect poller.is_silent_for(1950ms)
-    expect poller.next().texts() == ["a1", "b1"]
+    expect poller.is_silent_for(each(1450ms, 1550ms))
   }
+
+  expect ConfigFolder.reads.size == 2
+  poller
+}
+
+test "what a canceled call had read comes from the next call, with no second read" {
+  var poller = start_and_cancel_after_reading()
+  expect poller.next().texts() == ["a1", "b1"] and ConfigFolder.reads.size == 2
+}
+
+test "what a canceled call had read is thrown away if the files have changed since" {
+  var poller = start_and_cancel_after_reading()
+  ConfigFolder.save("a.conf", "a2")
+  (snapshot, waited) = poller.timed_next()
+  expect snapshot.texts() == ["a2", "b1"] and waited == 1s
 }
 
 type Tenths = Int where 0 <= it <= 25

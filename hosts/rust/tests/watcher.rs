@@ -205,3 +205,23 @@ fn bad_arguments_are_refused() {
         assert_eq!(refusal(folder, timing), Some(stet::ErrorKind::InvalidArgument));
     }
 }
+
+/// A busy server's `select!` may drop the call every time that it waits.
+#[test]
+fn a_large_set_arrives_even_if_every_call_is_dropped_at_its_first_wait() {
+    let folder = Folder::new("large-dropped");
+    folder.save("pools.conf", &format!("#{}\n[pool web]", "-".repeat(20 << 20)));
+    for n in 0..5000 {
+        folder.save(&format!("{n}.conf"), "");
+    }
+
+    let mut watcher = watch(&folder);
+    let deadline = Instant::now() + PATIENCE;
+    let update = loop {
+        assert!(Instant::now() < deadline, "the config never came");
+        if let Some(update) = next_within(&mut watcher, Duration::ZERO) {
+            break update;
+        }
+    };
+    assert!(matches!(update, Update::Applied(config) if names(&config) == ["web"]));
+}
