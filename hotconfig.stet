@@ -21,12 +21,18 @@ pub type Update =
 pub unique type Watcher { poller: Poller, rules: List<ReferenceRule>, in_force: Config? = none }
   claim if @in_force is some(config) { all_references_resolve(config.sections, @rules) }
   claim every method { @rules == old @rules and @version() >= (old self).version() }
+  claim every method {
+    @poller.folder == old @poller.folder
+      and @poller.debouncer.quiet_interval == old @poller.debouncer.quiet_interval
+  }
 
 // The rules say which settings are references. Nothing is read until `next` is called, so the
 // folder needn't exist yet.
 export fn Watcher.new(folder: Str, rules: [ReferenceRule], timing: Timing) -> Watcher {
   require not folder.is_empty(), "the folder's path is empty"
   claim result.rules == rules and result.in_force is none
+  claim result.poller.debouncer.quiet_interval == timing.quiet_interval
+  claim result.poller.folder == system.any_path(folder)
 
   Watcher { poller: Poller.new(system.any_path(folder), timing), rules }
 }

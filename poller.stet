@@ -16,10 +16,13 @@ pub data Timing {
 pub type Poller {
   pub readonly folder: Path,
   poll_interval: Interval,
-  debouncer: Debouncer,
+  pub readonly debouncer: Debouncer,
   unconfirmed: Reading? = none,
   reported: Report? = none,
 }
+  claim every method {
+    @folder == old @folder and @debouncer.quiet_interval == old @debouncer.quiet_interval
+  }
 
 // A snapshot, and what the scan just before it saw. It stands only if the next scan sees the same.
 data Reading { listing: Listing, snapshot: Snapshot }
@@ -50,7 +53,6 @@ pub fn Poller.next(edit self) -> Snapshot fails NoAnswer {
 
 // Scans the folder once. That either settles the last poll's reading, or may lead to a new one.
 fn Poller.poll(edit self) -> Snapshot? fails NoAnswer {
-  claim @folder == old @folder
   claim before ConfigFolder.scan(scanned) { scanned == old @folder }
   claim before ConfigFolder.read(read_from, _) { read_from == old @folder }
 
@@ -59,8 +61,10 @@ fn Poller.poll(edit self) -> Snapshot? fails NoAnswer {
     ConfigFolder.scan.calls.size == 1 and Debouncer.observe.calls.size == 1
   }
 
-  claim before Debouncer.observe(_, observed) {
-    last ConfigFolder.scan returned :ok(seen) and observed.listing == seen
+  claim before Debouncer.observe(debouncer, observed) {
+    identical(debouncer, old @debouncer)
+      and last ConfigFolder.scan returned :ok(seen)
+      and observed.listing == seen
   }
 
   claim before ConfigFolder.read(_, _) { last Debouncer.observe returned true }
