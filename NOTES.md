@@ -14,3 +14,13 @@
 5. Version numbers only go up, and my server never gets a config that's older than one it has seen.
 6. Once I stop editing, my server hears of the result, once.
 7. The watcher reads only the config folder, and writes nothing.
+
+## Other rules
+- A set is also rejected for a line that can't be parsed, a kind and name that are defined twice, or a `.conf` file that can't be read. The problems come in order of file and line.
+- A name that's defined only in an unreadable file, or by a bad header, counts as undefined. Settings below a bad header aren't checked for references, since their section has no kind.
+- Kinds, names and keys are single words, and case matters. A value is the rest of its line, trimmed, with no quoting. To refer to several sections, repeat the key.
+- Files are UTF-8, and may have CR LF line ends and a byte order mark.
+- Every change that settles on valid files gets a new version, even a `touch`, a `chmod` or a return to earlier contents. A rejected set uses up no version.
+- A server that's slow to call `next` gets the newest files, and skips those in between.
+- A missing folder is a rejection, and the watcher carries on. A failed read is reported once, and is tried again after each quiet interval.
+- A link is followed if it stays inside the folder, and is otherwise an unreadable file. The folder itself may be a link.
