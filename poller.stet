@@ -67,6 +67,16 @@ fn Poller.poll(edit self) -> Snapshot? fails NoAnswer {
       and observed.listing == seen
   }
 
+  // The scan's times are the clock's, from before it began and after it ended. So the time that it
+  // took is never counted as quiet.
+  claim before Debouncer.observe(_, observed) {
+    Clock.monotonic.calls.size == 2
+      and Clock.monotonic.calls[0].result == observed.started
+      and Clock.monotonic.calls[1].result == observed.ended
+  }
+
+  claim before ConfigFolder.scan(_) { Clock.monotonic.calls.size == 1 }
+
   claim before ConfigFolder.read(_, _) { last Debouncer.observe returned true }
 
   // A read that sees a change starts the wait again.

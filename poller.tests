@@ -117,6 +117,16 @@ SlowFolder is ConfigFolder {
   }
 }
 
+test "the time that the scans take isn't counted as quiet" {
+  var poller = start()
+  started = Clock.monotonic()
+
+  // A scan takes 600ms, and they begin 700ms apart. The first ends at 600ms, so the first to begin
+  // a full second after that is the fourth, which ends at 2700ms.
+  _ = with ConfigFolder = SlowFolder { delay: 300ms } { poller.next() }
+  expect ConfigFolder.reads.map(time => time - started) == [2700ms, 2700ms]
+}
+
 // Cancels the scan that follows the reads. That begins at 1400ms, and has its answer at 1500ms.
 fn start_and_cancel_after_reading() -> Poller {
   var poller = start()
