@@ -30,6 +30,22 @@ pub data RealFolder {}
 
 pub RealFolder is ConfigFolder {
   fn scan(self, folder: Path) -> ConfigFolder.scan {
+    claim before io.list_names(listed) { listed == folder }
+    claim before look_up(looked_in, _) { looked_in == folder }
+
+    // Every config file is listed, in the same order and with its own state, and nothing else is.
+    claim if result is :ok(:listed(entries)) {
+      last io.list_names returned names
+        and entries.map(entry => entry.name)
+          == names.filter(name => name.ends_with(".conf") and not name.starts_with("."))
+        and every entry in entries {
+          any look_up(_, name) returned state { name == entry.name and state == entry.state }
+        }
+    }
+
+    // A folder that could be listed isn't called unreadable.
+    claim if io.list_names returned _ { result is :ok(:listed(_)) }
+
     names = io.list_names(folder) catch e {
       return if tasks.is_canceled() { :canceled } else { :ok(:unreadable(e.reason)) }
     }
@@ -40,6 +56,16 @@ pub RealFolder is ConfigFolder {
   }
 
   fn read(self, folder: Path, name: Str) -> ConfigFolder.read {
+    claim before file_details.open_regular_file(path) { path == path_of(folder, name) }
+
+    // The contents are the whole file, as large as it was once it had been opened.
+    claim if result is :ok(contents) {
+      last io.File.size returned size
+        and any io.File.read_exact(_, at, wanted) returned some(bytes) {
+          at == 0 and wanted == size and bytes == contents
+        }
+    }
+
     :ok(read_without_waiting("{folder}/{name}")) catch e { :failed(e.reason) }
   }
 }
@@ -55,6 +81,20 @@ fn is_config(name: Str) -> Bool { name.ends_with(".conf") and not name.starts_wi
 
 // Follows a link, but a Path that's built from a name is denied if its link leaves the folder.
 fn look_up(folder: Path, name: Str) -> FileState {
+  claim before file_details.metadata(path, follow) { path == path_of(folder, name) and follow }
+
+  // If two lookups give the same stamp, the system reported no difference in any of these.
+  claim if result is :present(stamp) {
+    last file_details.metadata returned some(file)
+      and stamp.size == file.size
+      and stamp.modified == file.modified
+      and stamp.changed == file.changed
+      and stamp.device == file.device
+      and stamp.inode == file.inode
+  } else {
+    file_details.metadata never returned some(_)
+  }
+
   found = file_details.metadata("{folder}/{name}", follow: true) catch e {
     return :unreadable(e.reason)
   }
@@ -68,3 +108,6 @@ fn look_up(folder: Path, name: Str) -> FileState {
     inode: file.inode,
   })
 }
+
+// Only the claims call this, since they can't write out a Path themselves.
+fn path_of(folder: Path, name: Str) -> Path { "{folder}/{name}" }

@@ -29,7 +29,16 @@ test "a read gives the file, and isn't taken for a change" {
   expect scan() == before
 }
 
-type Change = grow | rewrite | rewrite_and_keep_time | replace | add | remove | rename
+type Change =
+  | grow
+  | rewrite
+  | rewrite_and_keep_time
+  | replace
+  | add
+  | remove
+  | rename
+  | touch
+  | chmod
 
 test "every kind of change shows in the next scan" {
   Fs.write_file("conf/a.conf", "one")
@@ -47,9 +56,34 @@ test "every kind of change shows in the next scan" {
     :add => Fs.write_file("conf/b.conf", "")
     :remove => io.remove("conf/a.conf")
     :rename => io.rename("conf/a.conf", "conf/b.conf")
+    :touch => file_details.set_times("conf/a.conf", FileTime.from_seconds(1), original.accessed)
+    :chmod => file_details.chmod("conf/a.conf", 0o600)
   }
 
   expect scan() != before
+}
+
+test "a link that's swapped to a file of the same size and times is a change" {
+  // These get the same times, which `write_file` wouldn't give them.
+  Fs.files["conf/v1"] = copy "one".bytes
+  Fs.files["conf/v2"] = copy "two".bytes
+  file_details.make_symlink("v1", "conf/a.conf")
+  [Entry { state: :present(before), .. }] = entries() else panic("the link leads to v1")
+  io.remove("conf/a.conf")
+  file_details.make_symlink("v2", "conf/a.conf")
+  [Entry { state: :present(after), .. }] = entries() else panic("the link leads to v2")
+  expect after != before and Stamp { ..after, inode: before.inode } == before
+}
+
+test "the folder itself may be a link, and swapping that is a change" {
+  Fs.files["v1/a.conf"] = copy "one".bytes
+  Fs.files["v2/a.conf"] = copy "two".bytes
+  file_details.make_symlink("v1", "conf")
+  before = scan()
+  io.remove("conf")
+  file_details.make_symlink("v2", "conf")
+  expect scan() != before
+  expect ConfigFolder.read("conf", "a.conf") is :ok(contents) and contents == "two".bytes
 }
 
 test "a link is followed inside the folder, and nowhere else" {
@@ -77,4 +111,18 @@ test "a missing folder isn't taken for an empty one" { expect scan() == :unreada
 test "a canceled scan isn't taken for a change" {
   Fs.write_file("conf/a.conf", "one")
   expect tasks.limit_waits(0s, () => RealFolder {}.scan("conf")) is :canceled
+}
+
+test "a cancel isn't taken for a file that can't be read" {
+  Fs.write_file("conf/a.conf", "one")
+  expect tasks.limit_waits(0s, () => RealFolder {}.read("conf", "a.conf")) is :ok(_)
+  expect tasks.limit_waits(0s, () => look_up("conf", "a.conf")) is :present(_)
+}
+
+test "a file that shrinks or is removed as it's read shows as a change" {
+  Fs.write_file("conf/a.conf", "one")
+  Disk.size.answer_next(:ok(4))
+  expect ConfigFolder.read("conf", "a.conf") is :failed(:changed)
+  io.remove("conf/a.conf")
+  expect ConfigFolder.read("conf", "a.conf") is :failed(:missing)
 }
