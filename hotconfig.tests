@@ -100,6 +100,13 @@ test "a watcher can start before its folder is ready" {
   expect watcher.await_for(1m) == "v1: web"
 }
 
+test "one empty file is an empty config" {
+  var watcher = watch_good_files()
+  io.remove("conf/routes.conf")
+  Fs.write_file("conf/pools.conf", "")
+  expect watcher.next() == :applied(Config { version: 2, sections: [] })
+}
+
 test "a file that can't be read keeps the others from being applied" {
   var watcher = watch_good_files()
   Fs.denied = ["conf/routes.conf"]

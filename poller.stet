@@ -20,6 +20,7 @@ pub type Poller {
   unconfirmed: Reading? = none,
   reported: Report? = none,
 }
+  claim if @unconfirmed is some(reading) { accounts_for(reading.snapshot, reading.listing) }
   claim every method {
     @folder == old @folder and @debouncer.quiet_interval == old @debouncer.quiet_interval
   }
@@ -78,6 +79,9 @@ fn Poller.poll(edit self) -> Snapshot? fails NoAnswer {
   claim before ConfigFolder.scan(_) { Clock.monotonic.calls.size == 1 }
 
   claim before ConfigFolder.read(_, _) { last Debouncer.observe returned true }
+  claim before read_all(_, listing) {
+    last ConfigFolder.scan returned :ok(seen) and listing == seen
+  }
 
   // A read that sees a change starts the wait again.
   claim if ConfigFolder.read returned :failed(:changed | :missing) {
@@ -98,6 +102,7 @@ fn Poller.poll(edit self) -> Snapshot? fails NoAnswer {
       and reading.snapshot == snapshot
       and last ConfigFolder.scan returned :ok(seen)
       and reading.listing == seen
+      and accounts_for(snapshot, seen)
   }
 
   latest = scan(@folder)
@@ -142,6 +147,26 @@ fn scan(folder: Path) -> Scan fails NoAnswer {
 
 // Returns none if a read shows that a file has changed since it was listed.
 fn read_all(folder: Path, listing: Listing) -> Snapshot? {
+  claim (result is none) == ConfigFolder.read returned :failed(:changed | :missing)
+  claim if result is some(snapshot) { accounts_for(snapshot, listing) }
+
+  // A file's contents, or the reason why it has none, are what the folder gave for that name.
+  claim if result is some(snapshot) {
+    snapshot.files == files_read(ConfigFolder.read.calls)
+      and every ConfigFolder.read(_, name) returned answer {
+        if answer is :failed(reason) { snapshot.unreadable.has(Unreadable { file: name, reason }) }
+      }
+  }
+
+  // A file is called unreadable only if its lookup or its read failed, and for that reason.
+  claim if result is some(snapshot) and listing is :listed(listed) {
+    every failure in snapshot.unreadable {
+      failure.file is some(name)
+        and (listed.has(Entry { name, state: :unreadable(failure.reason) })
+          or ConfigFolder.read(name: name) returned :failed(failure.reason))
+    }
+  }
+
   entries = match listing {
     :listed(entries) => entries
     :unreadable(reason) => return Snapshot { unreadable: [Unreadable { file: none, reason }] }
@@ -163,4 +188,31 @@ fn read_all(folder: Path, listing: Listing) -> Snapshot? {
   }
 
   snapshot
+}
+
+spec fn files_read(calls: [CallOf<ConfigFolder.read>]) -> [File] {
+  calls.flat_map(call => {
+    if call.result is some(:ok(contents)) { [File { name: call.args.name, contents }] } else { [] }
+  })
+}
+
+// No listed file is left out. If nothing is unreadable, the files are just those listed, in order.
+spec fn accounts_for(snapshot: Snapshot, listing: Listing) -> Bool {
+  match listing {
+    :unreadable(reason) => {
+      snapshot.files.is_empty() and snapshot.unreadable == [Unreadable { file: none, reason }]
+    }
+    :listed(entries) => {
+      snapshot.files.size + snapshot.unreadable.size == entries.size
+        and every entry in entries { has_name(snapshot, entry.name) }
+        and if snapshot.unreadable.is_empty() {
+          snapshot.files.map(file => file.name) == entries.map(entry => entry.name)
+        }
+    }
+  }
+}
+
+spec fn has_name(snapshot: Snapshot, name: Str) -> Bool {
+  any file in snapshot.files { file.name == name }
+    or any failure in snapshot.unreadable { failure.file == name }
 }

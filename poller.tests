@@ -77,6 +77,14 @@ test "a failed read is reported once, and tried again until it works" {
   expect poller.next().texts() == ["a1", "b1"]
 }
 
+test "every file is in the snapshot as it is, whatever it holds" {
+  var poller = start()
+  text = each("", "\n", " a ", "# a", "b1")
+  ConfigFolder.save("a.conf", text)
+  expect poller.next().files.map(file => (copy file.name, file.contents.utf8_lossy()))
+    == [("a.conf", text), ("b.conf", "b1")]
+}
+
 test "a file that can't be looked up isn't read" {
   var poller = start()
   listing: Listing = :listed([Entry { name: "a.conf", state: :unreadable(:denied) }])
