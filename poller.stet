@@ -32,6 +32,8 @@ data Reading { listing: Listing, snapshot: Snapshot }
 data Report { listing: Listing, unreadable: List<Unreadable> }
 
 pub fn Poller.new(folder: Path, timing: Timing) -> Poller {
+  claim result.unconfirmed is none and result.reported is none
+
   Poller {
     folder,
     poll_interval: timing.poll_interval,
@@ -46,10 +48,25 @@ pub fn Poller.next(edit self) -> Snapshot fails NoAnswer {
     last Poller.poll returned some(snapshot) and result == snapshot
   }
 
+  // No snapshot is dropped, whether by polling again or by failing.
+  claim before Poller.poll(_) { Poller.poll never returned some(_) }
+  claim if fails { Poller.poll never returned some(_) }
+
+  // Only a poll changes the progress that has been made.
+  claim before Poller.poll(poller) {
+    if Poller.poll called { was_left_by_last_poll(poller) } else { identical(poller, old self) }
+  }
+
+  claim if Poller.poll never failed { was_left_by_last_poll(self) }
+
   loop {
     if @poll() is some(snapshot) { return snapshot }
     if @unconfirmed is none and tasks.sleep(@poll_interval) is not :woke { fail NoAnswer {} }
   }
+}
+
+spec fn was_left_by_last_poll(poller: Poller) -> Bool {
+  last Poller.poll(left) returned _ and identical(left, poller)
 }
 
 // Scans the folder once. That either settles the last poll's reading, or may lead to a new one.
@@ -105,6 +122,46 @@ fn Poller.poll(edit self) -> Snapshot? fails NoAnswer {
       and accounts_for(snapshot, seen)
   }
 
+  // A reading that the scan confirms is given out, unless the last one that was given out had the
+  // same listing and the same failures. Only a change can lose it, and a cancel doesn't.
+  claim if old @unconfirmed is some(reading) and not saw_other_than(reading.listing) {
+    if fails {
+      @unconfirmed == reading
+    } else {
+      @unconfirmed is none
+        and (result is none) == is_last_report(old @reported, reading.listing, reading.snapshot)
+    }
+  }
+
+  claim if succeeds and result is some(snapshot) {
+    last ConfigFolder.scan returned :ok(seen) and is_last_report(@reported, seen, snapshot)
+  } else {
+    @reported == old @reported
+  }
+
+  // The server is never left behind. If the folder is quiet, then it has been read just now, or
+  // else this is the state that was last reported, and any failure in that will be tried again.
+  claim if succeeds {
+    Debouncer.observe returned false
+      or read_all called
+      or (@reported is some(report)
+        and not saw_other_than(report.listing)
+        and (report.unreadable.is_empty() or @debouncer.history.is_empty()))
+  }
+
+  claim if last read_all returned some(snapshot) {
+    @unconfirmed is some(reading) and reading.snapshot == snapshot
+  }
+
+  // Nothing else holds up the wait, and the debouncer keeps what it has seen.
+  claim if read_all returned none or (succeeds and confirms_failure(old @unconfirmed)) {
+    @debouncer.history.is_empty()
+  } else if Debouncer.observe called {
+    last Debouncer.observe(debouncer, _) returned _ and identical(debouncer, @debouncer)
+  } else {
+    identical(@debouncer, old @debouncer)
+  }
+
   latest = scan(@folder)
   is_quiet = @debouncer.observe(latest)
   if @unconfirmed is some(reading) and reading.listing != latest.listing { @unconfirmed = none }
@@ -122,6 +179,22 @@ fn Poller.poll(edit self) -> Snapshot? fails NoAnswer {
   }
 
   none
+}
+
+spec fn saw_other_than(listing: Listing) -> Bool {
+  any ConfigFolder.scan returned :ok(seen) { seen != listing }
+}
+
+spec fn is_last_report(reported: Report?, listing: Listing, snapshot: Snapshot) -> Bool {
+  reported is some(report)
+    and report.listing == listing
+    and report.unreadable == snapshot.unreadable
+}
+
+spec fn confirms_failure(unconfirmed: Reading?) -> Bool {
+  unconfirmed is some(reading)
+    and not saw_other_than(reading.listing)
+    and not reading.snapshot.unreadable.is_empty()
 }
 
 // A failure such as too many open files can pass without any change to the folder. So the read is

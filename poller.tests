@@ -1,4 +1,5 @@
 import sim
+import system { FsError }
 import ./folder { FakeFolder }
 
 with ConfigFolder = FakeFolder {}
@@ -12,6 +13,8 @@ fn start() -> Poller {
 }
 
 fn Snapshot.texts(self) -> List<Text> { @files.map(file => file.contents.utf8_lossy()) }
+
+fn Snapshot.reasons(self) -> List<FsError> { @unreadable.map(failure => failure.reason) }
 
 // Returns the next snapshot, and how long it took to come.
 fn Poller.timed_next(edit self) -> (Snapshot, Duration) {
@@ -36,6 +39,12 @@ test "a folder that hasn't changed isn't read again" {
   _ = poller.next()
   expect poller.is_silent_for(1m)
   expect ConfigFolder.reads.size == 2
+}
+
+test "the folder is scanned once in each poll interval" {
+  var poller = start()
+  expect poller.is_silent_for(950ms)
+  expect ConfigFolder.scan.calls.size == 10
 }
 
 test "nothing is read until a burst of saves is over" {
@@ -69,12 +78,29 @@ test "a change that only the read saw starts the wait again too" {
 test "a failed read is reported once, and tried again until it works" {
   var poller = start()
   ConfigFolder.read_error = :too_many
-  expect poller.next().unreadable.map(failure => failure.reason) == [:too_many, :too_many]
+  expect poller.next().reasons() == [:too_many, :too_many]
   expect poller.is_silent_for(5s)
   expect ConfigFolder.reads.size == 2 * 5
 
   ConfigFolder.read_error = none
   expect poller.next().texts() == ["a1", "b1"]
+}
+
+test "a different failure of the same files is reported too, and so is a return to the first" {
+  var poller = start()
+  for reason in [FsError.too_many, :denied, :too_many] {
+    ConfigFolder.read_error = reason
+    expect tasks.limit_waits(2s, () => poller.next()).reasons() == [reason, reason]
+    expect poller.is_silent_for(5s)
+  }
+}
+
+test "the same failure is reported again after an edit" {
+  var poller = start()
+  ConfigFolder.read_error = :denied
+  _ = poller.next()
+  ConfigFolder.save("a.conf", "a2")
+  expect tasks.limit_waits(2s, () => poller.next()).reasons() == [:denied, :denied]
 }
 
 test "every file is in the snapshot as it is, whatever it holds" {
