@@ -4,6 +4,8 @@
 //     [route checkout]
 //     pool = web
 
+import ./grammar
+
 // Where something was written. Lines count from 1.
 pub data Place { file: Text, line: Size }
 
@@ -37,8 +39,23 @@ pub data Parsed { sections: List<Section> = [], bad_lines: List<BadLine> = [] }
 
 // Carries on past a bad line, so that one rejection can list all that's wrong.
 pub fn parse(file: Str, contents: [u8]) -> Parsed {
+  spec lines = grammar.lines_of(contents)
+
+  // The result has all that the file says and nothing else, each part with its file and line.
+  claim grammar.has_sections_of(result.sections, file, lines, lines.size)
+  claim grammar.has_faults_of(result.bad_lines, file, lines, lines.size)
+
   var parsed = Parsed {}, scope = Scope.top_of_file
   for index, line in (contents.strip_prefix(byte_order_mark) else contents).split('\n').list() {
+    invariant grammar.has_sections_of(parsed.sections, file, lines, index)
+    invariant grammar.has_faults_of(parsed.bad_lines, file, lines, index)
+    invariant (scope is :top_of_file) == (grammar.header_above(lines, index) == 0)
+    invariant (scope is :section)
+      == (grammar.meaning_at(lines, grammar.header_above(lines, index)) is :header(_, _))
+    invariant if scope is :section {
+      parsed.sections.last() is some(open) and open.place.line == grammar.header_above(lines, index)
+    }
+
     place = Place { file, line: index + 1 }
     match (parse_line(line), scope) {
       (:blank, _) | (:setting(_, _), :bad_section) => {}
@@ -71,6 +88,13 @@ type Scope = top_of_file | section | bad_section
 type Line = blank | header(Str, Str) | setting(Str, Str) | bad(LineFault)
 
 fn parse_line(bytes: [u8]) -> Line {
+  claim grammar.meaning(bytes) == match result {
+    :blank => :blank
+    :header(kind, name) => :header(kind.bytes, name.bytes)
+    :setting(key, value) => :setting(key.bytes, value.bytes)
+    :bad(fault) => :bad(fault)
+  }
+
   trimmed = bytes.trim()
   if trimmed.is_empty() or trimmed.starts_with("#") { return :blank }
   line = trimmed.utf8() else return :bad(:not_utf8)

@@ -1,0 +1,101 @@
+// What a config file says. Only claims use this, and it shares no code with the parser.
+
+import ./syntax { BadLine, LineFault, Section }
+
+// A header holds its kind and name, and a setting holds its key and value.
+pub spec type Meaning =
+  | blank
+  | header(List<u8>, List<u8>)
+  | setting(List<u8>, List<u8>)
+  | bad(LineFault)
+
+pub spec fn meaning(line: [u8]) -> Meaning {
+  opaque
+  text = line.trim()
+  if text.size == 0 or text[0] == '#' { return :blank }
+  if text.utf8() is none { return :bad(:not_utf8) }
+  if text[0] == '[' {
+    if text.size < 2 or text[text.size - 1] != ']' { return :bad(:bad_header) }
+    inner = text[1..text.size - 1]
+    words = inner.word_list()
+    if inner.has('[') or inner.has(']') or words.size != 2 { return :bad(:bad_header) }
+    return :header(words[0], words[1])
+  }
+
+  equals = text.find_or_end('=')
+  keys = text[..equals].word_list()
+  if equals == text.size or keys.size != 1 { return :bad(:bad_setting) }
+  :setting(keys[0], text[equals + 1..].trim())
+}
+
+pub spec fn lines_of(contents: [u8]) -> [List<u8>] {
+  (if contents.starts_with([0xef, 0xbb, 0xbf]) { contents[3..] } else { contents }).parts('\n')
+}
+
+// Lines count from 1.
+pub spec fn meaning_at(lines: [List<u8>], number: Int) -> Meaning {
+  if 1 <= number <= lines.size { meaning(lines[number - 1]) } else { :blank }
+}
+
+// The last line up to this one that begins with `[`, even if it's a bad header. It's 0 if none
+// does.
+pub spec fn header_above(lines: [List<u8>], number: Int) -> Int {
+  decreases number
+  claim 0 <= result <= max(number, 0)
+
+  if not 1 <= number <= lines.size { return 0 }
+  if lines[number - 1].trim().starts_with("[") { number } else { header_above(lines, number - 1) }
+}
+
+// The section is the one whose header is on its line. It has just the settings below that header,
+// as far as line `until`.
+pub spec fn is_section_of(section: Section, file: Str, lines: [List<u8>], until: Int) -> Bool {
+  section.place.file == file
+    and meaning_at(lines, section.place.line) == :header(section.kind.bytes, section.name.bytes)
+    and section.settings.map(setting => Int(setting.place.line))
+      == setting_lines(lines, section.place.line, until)
+    and every setting in section.settings {
+      setting.place.file == file
+        and meaning_at(lines, setting.place.line)
+          == :setting(setting.key.bytes, setting.value.bytes)
+    }
+}
+
+spec fn setting_lines(lines: [List<u8>], header: Int, until: Int) -> [Int] {
+  decreases until
+
+  if until <= max(header, 0) { return [] }
+  earlier = setting_lines(lines, header, until - 1)
+  if meaning_at(lines, until) is :setting(_, _) and header_above(lines, until) == header {
+    earlier + [until]
+  } else {
+    earlier
+  }
+}
+
+spec fn header_lines(lines: [List<u8>], until: Int) -> [Int] {
+  range_list(1, until + 1).filter(number => meaning_at(lines, number) is :header(_, _))
+}
+
+pub spec fn fault_at(lines: [List<u8>], number: Int) -> LineFault? {
+  match meaning_at(lines, number) {
+    :bad(fault) => fault
+    :setting(_, _) if header_above(lines, number) == 0 => :outside_section
+    else => none
+  }
+}
+
+// Up to line `until`, there's one section for each header, in order.
+pub spec fn has_sections_of(sections: [Section], file: Str, lines: [List<u8>], until: Int) -> Bool {
+  sections.map(section => Int(section.place.line)) == header_lines(lines, until)
+    and every section in sections { is_section_of(section, file, lines, until) }
+}
+
+// Up to line `until`, each line that has a fault is listed once, in order.
+pub spec fn has_faults_of(bad_lines: [BadLine], file: Str, lines: [List<u8>], until: Int) -> Bool {
+  bad_lines.map(bad => Int(bad.place.line))
+      == range_list(1, until + 1).filter(number => fault_at(lines, number) is not none)
+    and every bad in bad_lines {
+      bad.place.file == file and fault_at(lines, bad.place.line) == bad.fault
+    }
+}
