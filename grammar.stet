@@ -73,7 +73,7 @@ spec fn setting_lines(lines: [List<u8>], header: Int, until: Int) -> [Int] {
   }
 }
 
-spec fn header_lines(lines: [List<u8>], until: Int) -> [Int] {
+pub spec fn header_lines(lines: [List<u8>], until: Int) -> [Int] {
   range_list(1, until + 1).filter(number => meaning_at(lines, number) is :header(_, _))
 }
 

@@ -55,6 +55,13 @@ export fn Watcher.next(edit self) waits -> Update fails NoAnswer {
     last Poller.next returned read and is_verdict(result, validation.check(read, @rules))
   }
 
+  // An applied config is all that those files say, and nothing else.
+  claim if succeeds and result is :applied(config) {
+    last Poller.next returned read
+      and read.unreadable.is_empty()
+      and validation.are_sections_of(config.sections, read.files)
+  }
+
   snapshot = with ConfigFolder = RealFolder {} { @poller.next() }
   @apply_if_valid(snapshot)
 }

@@ -2,6 +2,7 @@ import io
 import sim
 import system { FakeDisk }
 import tasks
+import ./syntax { Place, Setting }
 
 with Fs, Disk, FileInfo, FileControl = FakeDisk.new()
 
@@ -37,6 +38,25 @@ fn watch_good_files() -> Watcher {
   expect watcher.current() is none
   expect watcher.await_for(1m) == "v1: web shop"
   watcher
+}
+
+test "a config has every section and setting of the folder, each with its file and line" {
+  Fs.write_file("conf/c.conf", "# Pools\n\n[pool web]\n")
+  Fs.write_file("conf/b.conf", "")
+  Fs.write_file("conf/a.conf", "[route shop]\n\npool = web\n[tier gold]")
+  Fs.write_file("conf/a.conf.bak", "[route old]")
+  var watcher = watch()
+  :applied(config) = watcher.next() else panic("the files are valid")
+  expect config.sections == [
+    Section {
+      kind: "route",
+      name: "shop",
+      place: Place { file: "a.conf", line: 1 },
+      settings: [Setting { key: "pool", value: "web", place: Place { file: "a.conf", line: 3 } }],
+    },
+    Section { kind: "tier", name: "gold", place: Place { file: "a.conf", line: 4 } },
+    Section { kind: "pool", name: "web", place: Place { file: "c.conf", line: 3 } },
+  ]
 }
 
 test "a rename across two files is applied as one change" {

@@ -1,6 +1,7 @@
 // Checks a set of config files as a whole.
 
-import ./snapshot { Snapshot, Unreadable }
+import ./grammar
+import ./snapshot { File, Snapshot, Unreadable }
 import ./syntax { BadLine, Place, Section, Setting }
 
 // Says that in a section of `from_kind`, the value of `key` names a section of `to_kind`.
@@ -48,8 +49,12 @@ pub fn check(snapshot: Snapshot, rules: [ReferenceRule]) -> Checked {
     all_references_resolve(result.sections, rules) and snapshot.unreadable.is_empty()
   }
 
+  claim are_sections_of(result.sections, snapshot.files)
+
   var sections = List<Section>(), bad_lines = List<BadLine>()
-  for file in snapshot.files {
+  for index, file in snapshot.files {
+    invariant are_sections_of(sections, snapshot.files[..index])
+
     parsed = syntax.parse(file.name, file.contents)
     sections.append(parsed.sections)
     bad_lines.append(parsed.bad_lines)
@@ -63,6 +68,18 @@ pub fn check(snapshot: Snapshot, rules: [ReferenceRule]) -> Checked {
   problems.sort_by(problem => problem.position())
   proof if problems.is_empty() { resolves_unless_broken(sections, rules) }
   Checked { sections, problems }
+}
+
+// These are just the sections that are written in the files, in order of file and then of line.
+pub spec fn are_sections_of(sections: [Section], files: [File]) -> Bool {
+  decreases files.size
+
+  file = files.last() else return sections.is_empty()
+  lines = grammar.lines_of(file.contents)
+  start = sections.size - grammar.header_lines(lines, lines.size).size
+  start >= 0
+    and are_sections_of(sections[..start], files[..files.size - 1])
+    and grammar.has_sections_of(sections[start..], file.name, lines, lines.size)
 }
 
 // What a server relies on: whatever name it follows, it finds a section of the right kind.
