@@ -93,9 +93,11 @@ pub spec fn has_sections_of(sections: [Section], file: Str, lines: [List<u8>], u
 
 // Up to line `until`, each line that has a fault is listed once, in order.
 pub spec fn has_faults_of(bad_lines: [BadLine], file: Str, lines: [List<u8>], until: Int) -> Bool {
-  bad_lines.map(bad => Int(bad.place.line))
-      == range_list(1, until + 1).filter(number => fault_at(lines, number) is not none)
-    and every bad in bad_lines {
-      bad.place.file == file and fault_at(lines, bad.place.line) == bad.fault
+  every at in 1..bad_lines.size { bad_lines[at - 1].place.line < bad_lines[at].place.line }
+    and every bad: BadLine {
+      bad_lines.has(bad)
+        == (bad.place.file == file
+          and bad.place.line <= until
+          and fault_at(lines, bad.place.line) == bad.fault)
     }
 }

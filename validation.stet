@@ -51,9 +51,29 @@ pub fn check(snapshot: Snapshot, rules: [ReferenceRule]) -> Checked {
 
   claim are_sections_of(result.sections, snapshot.files)
 
+  // Every other problem is reported too, and none is made up.
+  claim every bad: BadLine {
+    result.problems.has(:bad_line(bad)) == is_bad(bad, snapshot.files)
+  }
+
+  claim every again: Duplicate {
+    result.problems.has(:duplicate(again)) == is_duplicate(again, result.sections)
+  }
+
+  claim every failure: Unreadable {
+    result.problems.has(:unreadable(failure)) == snapshot.unreadable.has(failure)
+  }
+
+  claim result.problems.has(:no_files)
+    == (snapshot.files.is_empty() and snapshot.unreadable.is_empty())
+
+  // Good files are never turned away, and no name in an accepted set has two meanings.
+  claim result.problems.is_empty() == is_valid(snapshot, result.sections, rules)
+
   var sections = List<Section>(), bad_lines = List<BadLine>()
   for index, file in snapshot.files {
     invariant are_sections_of(sections, snapshot.files[..index])
+    invariant every bad: BadLine { bad_lines.has(bad) == is_bad(bad, snapshot.files[..index]) }
 
     parsed = syntax.parse(file.name, file.contents)
     sections.append(parsed.sections)
@@ -98,6 +118,43 @@ pub spec fn all_references_resolve(sections: [Section], rules: [ReferenceRule]) 
 pub spec fn is_broken(reference: Reference, sections: [Section], rules: [ReferenceRule]) -> Bool {
   not defines(sections, reference.kind, reference.name)
     and any section in sections { makes(section, reference, rules) }
+}
+
+spec fn is_valid(snapshot: Snapshot, sections: [Section], rules: [ReferenceRule]) -> Bool {
+  not snapshot.files.is_empty()
+    and snapshot.unreadable.is_empty()
+    and every bad: BadLine { not is_bad(bad, snapshot.files) }
+    and has_unique_names(sections)
+    and all_references_resolve(sections, rules)
+}
+
+spec fn is_bad(bad: BadLine, files: [File]) -> Bool {
+  any file in files {
+    file.name == bad.place.file
+      and grammar.fault_at(grammar.lines_of(file.contents), bad.place.line) == bad.fault
+  }
+}
+
+spec fn has_unique_names(sections: [Section]) -> Bool {
+  every at, section in sections { not defines(sections[..at], section.kind, section.name) }
+}
+
+spec fn is_duplicate(again: Duplicate, sections: [Section]) -> Bool {
+  any at, section in sections {
+    section.place == again.place
+      and section.kind == again.kind
+      and section.name == again.name
+      and first_place(sections[..at], again.kind, again.name) == again.first
+  }
+}
+
+spec fn first_place(sections: [Section], kind: Str, name: Str) -> Place? {
+  decreases sections.size
+  claim (result is not none) == defines(sections, kind, name)
+
+  last = sections.last() else return none
+  first_place(sections[..sections.size - 1], kind, name)
+    else if last.kind == kind and last.name == name { last.place } else { none }
 }
 
 spec fn defines(sections: [Section], kind: Str, name: Str) -> Bool {
@@ -165,8 +222,21 @@ fn references_in(section: Section, rules: [ReferenceRule]) -> List<Reference> {
 // A name with two definitions is ambiguous, as when a section is halfway through a move to another
 // file.
 fn find_duplicates(sections: [Section]) -> List<Duplicate> {
+  claim every again: Duplicate { result.has(again) == is_duplicate(again, sections) }
+  claim result.is_empty() == has_unique_names(sections)
+
   var first_places = Map<(Text, Text), Place>(), duplicates = List<Duplicate>()
-  for Section { kind, name, place, .. } in sections {
+  for index, Section { kind, name, place, .. } in sections {
+    invariant every key: (Text, Text) {
+      first_places.get(key) == first_place(sections[..index], key.0, key.1)
+    }
+
+    invariant every again: Duplicate {
+      duplicates.has(again) == is_duplicate(again, sections[..index])
+    }
+
+    invariant duplicates.is_empty() == has_unique_names(sections[..index])
+
     if first_places.get((kind, name)) is some(first) {
       duplicates.push(Duplicate { place, kind, name, first })
     } else {

@@ -41,6 +41,26 @@ test "every problem is listed, by file and line" {
     ]
 }
 
+test "problems are in order of file and then of line number, whatever their kind" {
+  first = "[pool web]\n[route shop]{"\n".repeat(7)}pool = api\n[pool web]\noops"
+  snapshot = Snapshot {
+    files: [
+      File { name: "a.conf", contents: copy first.bytes },
+      File { name: "c.conf", contents: copy "oops\n[pool web]".bytes },
+    ],
+    unreadable: [Unreadable { file: "b.conf", reason: :denied }],
+  }
+
+  expect check(snapshot, route_rules).problems.map(problem => "{problem}") == [
+    `a.conf:9: pool "api" isn't defined`,
+    `a.conf:10: pool "web" is already defined at a.conf:1`,
+    "a.conf:11: expected `key = value`",
+    "b.conf can't be read: access is denied",
+    "c.conf:1: expected `key = value`",
+    `c.conf:2: pool "web" is already defined at a.conf:1`,
+  ]
+}
+
 test "a name has to match exactly, in a section of the right kind" {
   name = each("gold", "Web", "", "web web", "web # the main one")
   expect messages([("a.conf", "[pool web]\n[tier gold]\n[route shop]\npool = {name}")])
