@@ -62,12 +62,24 @@ export fn Watcher.next(edit self) waits -> Update fails NoAnswer {
       and validation.are_sections_of(config.sections, read.files)
   }
 
+  // The poller carries on from where it was, and whatever it gives out reaches the server.
+  claim before Poller.next(poller) { Poller.next never called and identical(poller, old @poller) }
+  claim fails == Poller.next failed
+  claim if succeeds {
+    every Poller.next(poller) returned _ { identical(poller, @poller) }
+  }
+
   snapshot = with ConfigFolder = RealFolder {} { @poller.next() }
   @apply_if_valid(snapshot)
 }
 
 // Returns the last config that was applied, or none if there hasn't been one.
-export fn Watcher.current(self) -> Config? { @in_force }
+export fn Watcher.current(self) -> Config? {
+  claim result == @in_force
+  claim if result is some(config) { all_references_resolve(config.sections, @rules) }
+
+  @in_force
+}
 
 spec fn Watcher.version(self) -> Int { @in_force?.version else 0 }
 
