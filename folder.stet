@@ -43,8 +43,12 @@ pub RealFolder is ConfigFolder {
         }
     }
 
-    // A folder that could be listed isn't called unreadable.
+    // A folder that could be listed isn't called unreadable, and any other is for the system's
+    // reason.
     claim if io.list_names returned _ { result is :ok(:listed(_)) }
+    claim if result is :ok(:unreadable(reason)) {
+      any io.list_names failed e { e.reason == reason }
+    }
 
     names = io.list_names(folder) catch e {
       return if tasks.is_canceled() { :canceled } else { :ok(:unreadable(e.reason)) }
@@ -64,6 +68,14 @@ pub RealFolder is ConfigFolder {
         and any io.File.read_exact(_, at, wanted) returned some(bytes) {
           at == 0 and wanted == size and bytes == contents
         }
+    }
+
+    // A failure keeps its reason. One that was taken for a change would never be reported.
+    claim if result is :failed(reason) {
+      any file_details.open_regular_file failed e { e.reason == reason }
+        or any io.File.size failed e { e.reason == reason }
+        or any io.File.read_exact failed e { e.reason == reason }
+        or (reason is :changed and io.File.read_exact returned none)
     }
 
     :ok(read_without_waiting("{folder}/{name}")) catch e { :failed(e.reason) }
@@ -93,6 +105,11 @@ fn look_up(folder: Path, name: Str) -> FileState {
       and stamp.inode == file.inode
   } else {
     file_details.metadata never returned some(_)
+  }
+
+  claim if result is :unreadable(reason) {
+    any file_details.metadata failed e { e.reason == reason }
+      or (reason is :missing and file_details.metadata returned none)
   }
 
   found = file_details.metadata("{folder}/{name}", follow: true) catch e {

@@ -108,6 +108,13 @@ test "a folder or a pipe with a config file's name can't be read" {
 
 test "a missing folder isn't taken for an empty one" { expect scan() == :unreadable(:missing) }
 
+test "a folder that can't be listed says why" {
+  Fs.write_file("conf/a.conf", "one")
+  reason = each(FsError.all.filter(reason => reason is not :canceled))
+  Fs.list.answer_next(:failed(reason))
+  expect scan() == :unreadable(reason)
+}
+
 test "a canceled scan isn't taken for a change" {
   Fs.write_file("conf/a.conf", "one")
   expect tasks.limit_waits(0s, () => RealFolder {}.scan("conf")) is :canceled
