@@ -153,6 +153,13 @@ fn Poller.poll(edit self) -> Snapshot? fails NoAnswer {
     @unconfirmed is some(reading) and reading.snapshot == snapshot
   }
 
+  // Files that have been given out in full aren't read again until they change.
+  claim before read_all(_, listing) {
+    not (old @reported is some(report)
+      and report.listing == listing
+      and report.unreadable.is_empty())
+  }
+
   // Nothing else holds up the wait, and the debouncer keeps what it has seen.
   claim if read_all returned none or (succeeds and confirms_failure(old @unconfirmed)) {
     @debouncer.history.is_empty()

@@ -47,6 +47,10 @@ test "the folder is scanned once in each poll interval" {
   expect ConfigFolder.scan.calls.size == 10
 }
 
+test "by default, it polls every 200ms and waits for a second of quiet" {
+  expect Timing {} == Timing { quiet_interval: 1s, poll_interval: 200ms }
+}
+
 test "nothing is read until a burst of saves is over" {
   var poller = start()
   for n in 2..=9 {
