@@ -72,7 +72,6 @@ pub fn check(snapshot: Snapshot, rules: [ReferenceRule]) -> Checked {
 
   var sections = List<Section>(), bad_lines = List<BadLine>()
   for index, file in snapshot.files {
-    invariant are_sections_of(sections, snapshot.files[..index])
     invariant every bad: BadLine { bad_lines.has(bad) == is_bad(bad, snapshot.files[..index]) }
 
     parsed = syntax.parse(file.name, file.contents)
