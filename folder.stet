@@ -30,6 +30,7 @@ pub data RealFolder {}
 
 pub RealFolder is ConfigFolder {
   fn scan(self, folder: Path) -> ConfigFolder.scan {
+    claim never uses files except [io.list_names, look_up]
     claim before io.list_names(listed) { listed == folder }
     claim before look_up(looked_in, _) { looked_in == folder }
 
@@ -60,6 +61,7 @@ pub RealFolder is ConfigFolder {
   }
 
   fn read(self, folder: Path, name: Str) -> ConfigFolder.read {
+    claim never uses files except [file_details.open_regular_file, io.File.size, io.File.read_exact]
     claim before file_details.open_regular_file(path) { path == path_of(folder, name) }
 
     // The contents are the whole file, as large as it was once it had been opened.
@@ -93,6 +95,7 @@ fn is_config(name: Str) -> Bool { name.ends_with(".conf") and not name.starts_wi
 
 // Follows a link, but a Path that's built from a name is denied if its link leaves the folder.
 fn look_up(folder: Path, name: Str) -> FileState {
+  claim never uses files except [file_details.metadata]
   claim before file_details.metadata(path, follow) { path == path_of(folder, name) and follow }
 
   // If two lookups give the same stamp, the system reported no difference in any of these.

@@ -43,6 +43,7 @@ pub fn Poller.new(folder: Path, timing: Timing) -> Poller {
 
 // Waits for a snapshot that differs from the last one. Fails only if the call is canceled.
 pub fn Poller.next(edit self) -> Snapshot fails NoAnswer {
+  claim never uses files except [ConfigFolder]
   claim never uses ConfigFolder except [Poller.poll]
   claim if succeeds {
     last Poller.poll returned some(snapshot) and result == snapshot
