@@ -195,6 +195,9 @@ fn find_broken_references(sections: [Section], rules: [ReferenceRule]) -> List<R
   }
 
   defined = Set.of(sections.map(section => (copy section.kind, copy section.name)))
+
+  // A rule that's given twice would otherwise report each of its references twice.
+  distinct_rules = Set.of(rules).keys()
   var references = List<Reference>()
   for index, section in sections {
     invariant every reference: Reference {
@@ -202,7 +205,7 @@ fn find_broken_references(sections: [Section], rules: [ReferenceRule]) -> List<R
         == any earlier in sections[..index] { makes(earlier, reference, rules) }
     }
 
-    references.append(references_in(section, rules))
+    references.append(references_in(section, distinct_rules))
   }
 
   references.filter(reference => not defined.has((reference.kind, reference.name)))

@@ -72,6 +72,11 @@ test "each value of a repeated key is checked" {
     == [`a.conf:4: pool "api" isn't defined`]
 }
 
+test "a rule that's given twice doesn't repeat a problem" {
+  file = File { name: "a.conf", contents: copy "[route shop]\npool = web".bytes }
+  expect check(Snapshot { files: [file] }, route_rules + route_rules).problems.size == 1
+}
+
 test "a key is a reference only in the kind of section that its rule names" {
   expect messages([("a.conf", "[tier gold]\npool = nowhere")]) == []
 }
