@@ -5,6 +5,7 @@
 - **Does "every file" include an editor's swap and backup files?** Taken as no. The set is the files directly in the folder whose names end in `.conf` and don't begin with a dot. No other file is read, or restarts the wait.
 - **Is a folder with no config files a valid set?** It has no broken references, but it's more likely a deploy that's half done, so it's rejected. To apply an empty config, leave one empty `.conf` file.
 - **Do version numbers outlive the process?** Taken as no, since the library writes nothing. Each watcher counts from 1.
+- **Is a file that's added and removed again, before the folder goes quiet, a change?** Taken as no. It restarts the wait, but the other files are untouched, so the server hears nothing.
 
 ## Rules that must always hold
 1. My server never gets a config that refers to a name that isn't defined in that same config.
@@ -22,5 +23,5 @@
 - Files are UTF-8, and may have CR LF line ends and a byte order mark.
 - Every change that settles on valid files gets a new version, even a `touch`, a `chmod` or a return to earlier contents. A rejected set uses up no version.
 - A server that's slow to call `next` gets the newest files, and skips those in between.
-- A missing folder is a rejection, and the watcher carries on. A failed read is reported once, and is tried again after each quiet interval.
-- A link is followed if it stays inside the folder, and is otherwise an unreadable file. The folder itself may be a link.
+- A missing folder is a rejection, and the watcher carries on. A failed read is tried again after each quiet interval, and is reported again only if the files or the failures have changed.
+- A link is followed if it stays inside the folder, and is otherwise an unreadable file, even if it leaves by `..` and comes back. The folder itself may be a link.

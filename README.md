@@ -54,14 +54,32 @@ async fn watch() -> Result<(), stet::CallError> {
 - Only references are checked. A route with no `pool` at all, or a value that should be a number, is for your server to handle.
 
 ## What's proved
-- An applied config defines every name that it refers to, in a section of the right kind. A rejection lists every broken reference among the parsed settings, with its file and line, and calls nothing else one. Parsing the text, and so counting its lines, is only tested.
-- Each applied config's version is one more than the last. A rejected set or a canceled call leaves the config in force as it was.
-- Files are read only after a run of scans that all saw the same, and that spans a full quiet interval by the scans' recorded times.
+The proofs take the system's answers as given: the folder's names, each file's metadata and bytes, and the clock.
+
+**What's applied**
+- An applied config defines every name that it refers to, in a section of the right kind, and none twice.
+- It has just the sections and settings that are written in the files that were read, in order, each with its file and line. grammar.stet says what a line means, and shares no code with the parser.
+- Those are all the config files that the scan listed, even empty ones, each with the bytes that a read of its whole size gave. If one can't be read, the set is rejected.
+- A rejection lists every broken reference, duplicate section and bad line, with its file and line, and every unreadable file, with its reason. It lists nothing else, unless the folder is unreadable or has no config files. A set with none of those faults is applied.
+- Each applied config's version is one more than the last, and `current` returns that config until the next is applied. A rejected set or a canceled call leaves it in force.
+
+**When files are read**
+- A scan lists every config file, with the size, times, device and inode that the system gave for it.
+- Files are read only after a run of scans that all saw the same, with a full quiet interval by the clock between the end of the first and the start of the last.
 - What was read is used only if no read reported a change, and the next scan saw the same as the one before. Otherwise the wait starts again.
-- The watcher asks to scan and read only the folder that it was given, and the compiler checks that it never writes.
+- A poll that finds the folder quiet reads it, unless that state has already been reported. A failed read is tried again after another wait.
+- Once the next scan confirms what was read, the server gets it, unless its last update was for the same files with the same failures. These last two are proved of each poll, and don't say that another poll will come.
+
+**What it touches**
+- The watcher lists only the folder that it was given, and looks up and opens only names in that folder. The compiler checks that it never writes.
+
+## What's checked at run time
+- That a link doesn't lead out of the folder, on each lookup and read. Tests try links that do.
+- That the folder's path isn't empty, and that both intervals are longer than zero.
 
 ## What's only tested
-- That a scan notices each kind of edit, and is timed correctly.
-- That a newer version never has older contents, and that the last edit always arrives, once. Those are tried with saves and cancels at generated times, with simulated disk faults, and from Rust with a second thread editing real files.
-- That duplicate sections, bad lines and a folder with no config files are rejected.
-- That a read gives the right file's contents, and that a link can't lead out of the folder. Links are checked at run time, on each lookup and read.
+- That each kind of edit changes what the system reports about a file. An edit that changes none of it can't be seen.
+- That `next` keeps polling at the poll interval until it has an update or is canceled, and that dropping it loses nothing.
+- So, over many calls, that a newer version never has older contents, and that the last edit always arrives, once. Those are tried against a plain model, with saves and cancels at generated times, with simulated disk faults, and from Rust with a second thread editing real files.
+- The order and wording of a rejection's problems, and that none is repeated.
+- That a pipe with a config file's name doesn't hang the watcher, and that Rust gets the values that the library returned.

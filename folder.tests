@@ -92,8 +92,13 @@ test "a link is followed inside the folder, and nowhere else" {
   file_details.make_symlink("v1/a", "conf/a.conf")
   file_details.make_symlink("../secret", "conf/b.conf")
   file_details.make_symlink("nowhere", "conf/c.conf")
-  expect entries().map(entry => entry.state)
-    is [:present(Stamp { size: 6, .. }), :unreadable(:denied), :unreadable(:missing)]
+  file_details.make_symlink("../conf/v1/a", "conf/d.conf")
+  expect entries().map(entry => entry.state) is [
+    :present(Stamp { size: 6, .. }),
+    :unreadable(:denied),
+    :unreadable(:missing),
+    :unreadable(:denied),
+  ]
   expect ConfigFolder.read("conf", "a.conf") is :ok(contents) and contents == "inside".bytes
   expect ConfigFolder.read("conf", "b.conf") is :failed(:denied)
   expect ConfigFolder.read("conf", "../secret") is :failed(:invalid)
