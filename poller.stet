@@ -239,6 +239,15 @@ fn read_all(folder: Path, listing: Listing) -> Snapshot? {
       }
   }
 
+  // A file that has no stamp is never accepted, since a change to it couldn't be seen.
+  claim if result is some(snapshot) and listing is :listed(listed) {
+    every entry in listed {
+      if entry.state is :unreadable(reason) {
+        snapshot.unreadable.has(Unreadable { file: entry.name, reason })
+      }
+    }
+  }
+
   // A file is called unreadable only if its lookup or its read failed, and for that reason.
   claim if result is some(snapshot) and listing is :listed(listed) {
     every failure in snapshot.unreadable {
