@@ -1,8 +1,10 @@
+import file_details
+import io
 import sim
-import system { FsError }
-import ./folder { FakeFolder }
+import system { FakeDisk, FsError }
+import ./folder { FakeFolder, RealFolder }
 
-with ConfigFolder = FakeFolder {}
+with ConfigFolder = FakeFolder {}, Fs, Disk, FileInfo, FileControl = FakeDisk.new()
 
 // Starts on a folder of two files.
 fn start() -> Poller {
@@ -77,6 +79,50 @@ test "a change that only the read saw starts the wait again too" {
   ConfigFolder.read.answer_next(:failed(each(:changed, :missing)))
   (snapshot, waited) = poller.timed_next()
   expect snapshot.texts() == ["a1", "b1"] and waited == 2100ms
+}
+
+// The link leads to the blue release during every scan, and to the green one just after one of
+// them.
+type RolledBack { link: Path, after_scan: Int, scans: Int = 0 }
+
+RolledBack is ConfigFolder {
+  forward read
+
+  fn scan(edit self, folder: Path) -> ConfigFolder.scan {
+    point(@link, "blue")
+    answer = ConfigFolder.scan(folder)
+    @scans += 1
+    if @scans == @after_scan { point(@link, "green") }
+    answer
+  }
+}
+
+fn point(link: Path, release: Path) {
+  {
+    file_details.make_symlink(release, "next")
+    io.rename("next", link)
+  } catch e {
+    panic("{e}")
+  }
+}
+
+test "a release that's rolled back during the read isn't taken for the one in place" {
+  sim.set_max_delay(0s)
+  for release in ["blue", "green"] {
+    Fs.write_file("{release}/a.conf", release)
+    Fs.write_file("conf/{release}", release)
+  }
+
+  Fs.write_file("conf/b.conf", "b1")
+
+  // The link is the folder, or one of its files. The second scan is the one that finds it quiet.
+  (folder, link): (Path, Path) = each(("current", "current"), ("conf", "conf/a.conf"))
+  var poller = Poller.new(folder, Timing { quiet_interval: 1s, poll_interval: 1s })
+  (snapshot, waited) = with ConfigFolder = RealFolder {} {
+    with ConfigFolder = RolledBack { link, after_scan: 2 } { poller.timed_next() }
+  }
+
+  expect snapshot.texts()[0] == "blue" and waited == 3s
 }
 
 test "a failed read is reported once, and tried again until it works" {
