@@ -4,15 +4,17 @@ import file_details
 import io
 import system { FileTime, FsError }
 import tasks
+import unix { Metadata }
 
 // Both operations only read, and only in the folder that they're given.
 pub port ConfigFolder {
   // Looks up each config file, without opening it.
   scan(folder: Path) reads folder within forever -> Listing
 
-  // This doesn't wait, since a server that cancels the call at each wait would then never get to
-  // the end of a large set.
-  read(folder: Path, name: Str) reads folder -> ok(List<u8>) | failed(FsError)
+  // Fails with `changed` unless the name still leads to the file with that stamp. This doesn't
+  // wait, since a server that cancels the call at each wait would then never get to the end of a
+  // large set.
+  read(folder: Path, name: Str, stamp: Stamp) reads folder -> ok(List<u8>) | failed(FsError)
 }
 
 // What one scan saw. The files are sorted by name, so two listings are equal unless one changed.
@@ -60,8 +62,15 @@ pub RealFolder is ConfigFolder {
       .map(name => Entry { name, state: look_up(folder, name) })))
   }
 
-  fn read(self, folder: Path, name: Str) -> ConfigFolder.read {
-    claim never uses files except [file_details.open_regular_file, io.File.size, io.File.read_exact]
+  fn read(self, folder: Path, name: Str, stamp: Stamp) -> ConfigFolder.read {
+    claim never uses files except [
+      file_details.open_regular_file,
+      file_details.metadata_of,
+      io.File.size,
+      io.File.read_exact,
+    ]
+
+    claim file_details.open_regular_file.calls.size == 1
     claim before file_details.open_regular_file(path) { path == path_of(folder, name) }
 
     // The contents are the whole file, as large as it was once it had been opened.
@@ -72,12 +81,21 @@ pub RealFolder is ConfigFolder {
         }
     }
 
+    // They're from the file that the scan saw, and it was still unchanged once they had been read.
+    claim before file_details.metadata_of(_) { io.File.read_exact returned some(_) }
+    claim if result is :ok(_) {
+      last file_details.metadata_of returned file and is_stamp_of(stamp, file)
+    }
+
     // A failure keeps its reason. One that was taken for a change would never be reported.
     claim if result is :failed(reason) {
       any file_details.open_regular_file failed e { e.reason == reason }
         or any io.File.size failed e { e.reason == reason }
         or any io.File.read_exact failed e { e.reason == reason }
+        or any file_details.metadata_of failed e { e.reason == reason }
         or (reason is :changed and io.File.read_exact returned none)
+        or (reason is :changed
+          and any file_details.metadata_of returned file { not is_stamp_of(stamp, file) })
     }
 
     :ok(read_without_waiting("{folder}/{name}")) catch e { :failed(e.reason) }
@@ -100,12 +118,7 @@ fn look_up(folder: Path, name: Str) -> FileState {
 
   // If two lookups give the same stamp, the system reported no difference in any of these.
   claim if result is :present(stamp) {
-    last file_details.metadata returned some(file)
-      and stamp.size == file.size
-      and stamp.modified == file.modified
-      and stamp.changed == file.changed
-      and stamp.device == file.device
-      and stamp.inode == file.inode
+    last file_details.metadata returned some(file) and is_stamp_of(stamp, file)
   } else {
     file_details.metadata never returned some(_)
   }
@@ -127,6 +140,14 @@ fn look_up(folder: Path, name: Str) -> FileState {
     device: file.device,
     inode: file.inode,
   })
+}
+
+spec fn is_stamp_of(stamp: Stamp, file: Metadata) -> Bool {
+  stamp.size == file.size
+    and stamp.modified == file.modified
+    and stamp.changed == file.changed
+    and stamp.device == file.device
+    and stamp.inode == file.inode
 }
 
 // Only the claims call this, since they can't write out a Path themselves.

@@ -13,6 +13,17 @@ fn entries() -> List<Entry> {
   found
 }
 
+// A name that can't be looked up gets a stamp that no file has.
+fn listed_stamp(name: Str) -> Stamp {
+  if look_up("conf", name) is :present(stamp) { return stamp }
+  time = FileTime.from_seconds(0)
+  Stamp { size: -1, modified: time, changed: time, device: 0, inode: 0 }
+}
+
+fn read_listed(name: Str) -> ConfigFolder.read {
+  ConfigFolder.read("conf", name, listed_stamp(name))
+}
+
 test "a scan lists just the config files, by name" {
   for name in ["b.conf", "a.conf", "a.conf~", ".a.conf.swp", ".#a.conf", "4913", "old/c.conf"] {
     Fs.write_file("conf/{name}", "")
@@ -25,7 +36,7 @@ test "a read gives the file, and isn't taken for a change" {
   Fs.write_file("conf/a.conf", "one")
   before = scan()
   sim.sleep(1s)
-  expect ConfigFolder.read("conf", "a.conf") is :ok(contents) and contents == "one".bytes
+  expect read_listed("a.conf") is :ok(contents) and contents == "one".bytes
   expect scan() == before
 }
 
@@ -83,7 +94,7 @@ test "the folder itself may be a link, and swapping that is a change" {
   io.remove("conf")
   file_details.make_symlink("v2", "conf")
   expect scan() != before
-  expect ConfigFolder.read("conf", "a.conf") is :ok(contents) and contents == "two".bytes
+  expect read_listed("a.conf") is :ok(contents) and contents == "two".bytes
 }
 
 test "a link is followed inside the folder, and nowhere else" {
@@ -99,16 +110,16 @@ test "a link is followed inside the folder, and nowhere else" {
     :unreadable(:missing),
     :unreadable(:denied),
   ]
-  expect ConfigFolder.read("conf", "a.conf") is :ok(contents) and contents == "inside".bytes
-  expect ConfigFolder.read("conf", "b.conf") is :failed(:denied)
-  expect ConfigFolder.read("conf", "../secret") is :failed(:invalid)
+  expect read_listed("a.conf") is :ok(contents) and contents == "inside".bytes
+  expect read_listed("b.conf") is :failed(:denied)
+  expect read_listed("../secret") is :failed(:invalid)
 }
 
 test "a folder or a pipe with a config file's name can't be read" {
   io.make_folders("conf/a.conf")
   file_details.make_pipe("conf/b.conf", 0x1a4)
-  expect ConfigFolder.read("conf", "a.conf") is :failed(:is_folder)
-  expect ConfigFolder.read("conf", "b.conf") is :failed(:not_file)
+  expect read_listed("a.conf") is :failed(:is_folder)
+  expect read_listed("b.conf") is :failed(:not_file)
 }
 
 test "a missing folder isn't taken for an empty one" { expect scan() == :unreadable(:missing) }
@@ -127,14 +138,15 @@ test "a canceled scan isn't taken for a change" {
 
 test "a cancel isn't taken for a file that can't be read" {
   Fs.write_file("conf/a.conf", "one")
-  expect tasks.limit_waits(0s, () => RealFolder {}.read("conf", "a.conf")) is :ok(_)
+  stamp = listed_stamp("a.conf")
+  expect tasks.limit_waits(0s, () => RealFolder {}.read("conf", "a.conf", stamp)) is :ok(_)
   expect tasks.limit_waits(0s, () => look_up("conf", "a.conf")) is :present(_)
 }
 
 test "a file that shrinks or is removed as it's read shows as a change" {
   Fs.write_file("conf/a.conf", "one")
   Disk.size.answer_next(:ok(4))
-  expect ConfigFolder.read("conf", "a.conf") is :failed(:changed)
+  expect read_listed("a.conf") is :failed(:changed)
   io.remove("conf/a.conf")
-  expect ConfigFolder.read("conf", "a.conf") is :failed(:missing)
+  expect read_listed("a.conf") is :failed(:missing)
 }

@@ -73,7 +73,7 @@ spec fn was_left_by_last_poll(poller: Poller) -> Bool {
 // Scans the folder once. That either settles the last poll's reading, or may lead to a new one.
 fn Poller.poll(edit self) -> Snapshot? fails NoAnswer {
   claim before ConfigFolder.scan(scanned) { scanned == old @folder }
-  claim before ConfigFolder.read(read_from, _) { read_from == old @folder }
+  claim before ConfigFolder.read(read_from, _, _) { read_from == old @folder }
 
   // The debouncer sees every scan, and files are read only when it has just found the folder quiet.
   claim if succeeds {
@@ -96,7 +96,7 @@ fn Poller.poll(edit self) -> Snapshot? fails NoAnswer {
 
   claim before ConfigFolder.scan(_) { Clock.monotonic.calls.size == 1 }
 
-  claim before ConfigFolder.read(_, _) { last Debouncer.observe returned true }
+  claim before ConfigFolder.read(_, _, _) { last Debouncer.observe returned true }
   claim before read_all(_, listing) {
     last ConfigFolder.scan returned :ok(seen) and listing == seen
   }
@@ -231,10 +231,15 @@ fn read_all(folder: Path, listing: Listing) -> Snapshot? {
   claim (result is none) == ConfigFolder.read returned :failed(:changed | :missing)
   claim if result is some(snapshot) { accounts_for(snapshot, listing) }
 
+  // Each read asks for the very file that was listed under its name.
+  claim before ConfigFolder.read(_, name, stamp) {
+    listing is :listed(listed) and listed.has(Entry { name, state: :present(stamp) })
+  }
+
   // A file's contents, or the reason why it has none, are what the folder gave for that name.
   claim if result is some(snapshot) {
     snapshot.files == files_read(ConfigFolder.read.calls)
-      and every ConfigFolder.read(_, name) returned answer {
+      and every ConfigFolder.read(_, name, _) returned answer {
         if answer is :failed(reason) { snapshot.unreadable.has(Unreadable { file: name, reason }) }
       }
   }
@@ -264,13 +269,16 @@ fn read_all(folder: Path, listing: Listing) -> Snapshot? {
 
   var snapshot = Snapshot {}
   for Entry { name, state } in entries {
-    // Without a stamp, there would be no telling whether the file changed during the read.
-    if state is :unreadable(reason) {
-      snapshot.unreadable.push(Unreadable { file: name, reason })
-      continue
+    stamp = match state {
+      :present(stamp) => stamp
+      // Without a stamp, there would be no telling whether the file changed during the read.
+      :unreadable(reason) => {
+        snapshot.unreadable.push(Unreadable { file: name, reason })
+        continue
+      }
     }
 
-    match ConfigFolder.read(folder, name) {
+    match ConfigFolder.read(folder, name, stamp) {
       :ok(contents) => snapshot.files.push(File { name, contents })
       :failed(:changed | :missing) => return none
       :failed(reason) => snapshot.unreadable.push(Unreadable { file: name, reason })
