@@ -60,6 +60,7 @@ The proofs take the system's answers as given: the folder's names, each file's m
 - An applied config defines every name that it refers to, in a section of the right kind, and none twice.
 - It has just the sections and settings that are written in the files that were read, in order, each with its file and line. grammar.stet says what a line means, and shares no code with the parser.
 - Those are all the config files that the scan listed, even empty ones, each with the bytes that a read of its whole size gave. If one can't be read, the set is rejected.
+- Once it had been read, each was still the very file that the scan saw, with the same size and times. So a link that's swapped and swapped back can't slip in another file.
 - A rejection lists every broken reference, duplicate section and bad line, with its file and line, and every unreadable file, with its reason. It lists nothing else, unless the folder is unreadable or has no config files. A set with none of those faults is applied.
 - Each applied config's version is one more than the last, and `current` returns that config until the next is applied. A rejected set or a canceled call leaves it in force.
 

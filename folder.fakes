@@ -27,11 +27,12 @@ pub FakeFolder is ConfigFolder {
     :ok(:listed(entries.sorted_by(entry => entry.name[..])))
   }
 
-  fn read(edit self, _folder: Path, name: Str, _stamp: Stamp) -> ConfigFolder.read {
+  fn read(edit self, _folder: Path, name: Str, stamp: Stamp) -> ConfigFolder.read {
     @reads.push(Clock.monotonic())
     if @save_during_read.take() is some((saved, text)) { @save(saved, text) }
     if @read_error is some(reason) { return :failed(reason) }
     file = @files.get(name) else return :failed(:missing)
+    if file.stamp() != stamp { return :failed(:changed) }
     :ok(copy file.text.bytes)
   }
 }

@@ -28,6 +28,11 @@ pub type FileState = present(Stamp) | unreadable(FsError)
 // device and inode show that a link now leads to another file.
 pub data Stamp { size: Int, modified: FileTime, changed: FileTime, device: Int, inode: Int }
 
+fn Stamp.of(file: Metadata) -> Stamp {
+  Metadata { size, modified, changed, device, inode, .. } = file
+  Stamp { size, modified, changed, device, inode }
+}
+
 pub data RealFolder {}
 
 pub RealFolder is ConfigFolder {
@@ -98,14 +103,18 @@ pub RealFolder is ConfigFolder {
           and any file_details.metadata_of returned file { not is_stamp_of(stamp, file) })
     }
 
-    :ok(read_without_waiting("{folder}/{name}")) catch e { :failed(e.reason) }
+    :ok(read_unchanged("{folder}/{name}", stamp)) catch e { :failed(e.reason) }
   }
 }
 
 // Unlike io.read, this doesn't hang on a named pipe.
-fn read_without_waiting(path: Path) -> List<u8> fails io.Error {
+fn read_unchanged(path: Path, stamp: Stamp) -> List<u8> fails io.Error {
   file = file_details.open_regular_file(path)
-  file.read_exact(0, file.size()) else fail file.error(:changed)
+  contents = file.read_exact(0, file.size()) else fail file.error(:changed)
+
+  // The next scan can't tell if a link led somewhere else just while this file was being opened.
+  if Stamp.of(file_details.metadata_of(file)) != stamp { fail file.error(:changed) }
+  contents
 }
 
 // This leaves out editors' swap, lock and backup files.
@@ -133,13 +142,7 @@ fn look_up(folder: Path, name: Str) -> FileState {
   }
 
   some(file) = found else return :unreadable(:missing)
-  :present(Stamp {
-    size: file.size,
-    modified: file.modified,
-    changed: file.changed,
-    device: file.device,
-    inode: file.inode,
-  })
+  :present(Stamp.of(file))
 }
 
 spec fn is_stamp_of(stamp: Stamp, file: Metadata) -> Bool {

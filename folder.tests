@@ -51,12 +51,14 @@ type Change =
   | touch
   | chmod
 
-test "every kind of change shows in the next scan" {
+test "every kind of change shows in the next scan, and in a read of the file that changed" {
   Fs.write_file("conf/a.conf", "one")
   before = scan()
+  stamp = listed_stamp("a.conf")
   original = file_details.metadata("conf/a.conf", follow: true) else panic("it was just written")
   sim.sleep(1s)
-  match each(Change.all) {
+  change = each(Change.all)
+  match change {
     :grow => Fs.write_file("conf/a.conf", "one more")
     :rewrite => Fs.write_file("conf/a.conf", "two")
     :rewrite_and_keep_time => {
@@ -72,6 +74,11 @@ test "every kind of change shows in the next scan" {
   }
 
   expect scan() != before
+  expect ConfigFolder.read("conf", "a.conf", stamp) == match change {
+    :add => :ok(copy "one".bytes)
+    :remove | :rename => :failed(:missing)
+    else => :failed(:changed)
+  }
 }
 
 test "a link that's swapped to a file of the same size and times is a change" {

@@ -67,11 +67,14 @@ test "nothing is read until a burst of saves is over" {
 test "a save during the read starts the wait again" {
   var poller = start()
 
-  // This is the file that's being read, one that's still to be read, or a new one.
-  (name, expected) = each(("a.conf", "new b1"), ("b.conf", "a1 new"), ("c.conf", "a1 b1 new"))
+  // This is the file that's being read, one that's still to be read, or a new one. The read itself
+  // sees the first two, so their wait begins with the next poll.
+  (name, expected, time) =
+    each(("a.conf", "new b1", 2100ms), ("b.conf", "a1 new", 2100ms), ("c.conf", "a1 b1 new", 2s))
+
   ConfigFolder.save_during_read = (name, "new")
   (snapshot, waited) = poller.timed_next()
-  expect snapshot.texts().join(" ") == expected and waited == 2s
+  expect snapshot.texts().join(" ") == expected and waited == time
 }
 
 test "a change that only the read saw starts the wait again too" {
