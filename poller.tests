@@ -49,6 +49,12 @@ test "the folder is scanned once in each poll interval" {
   expect ConfigFolder.scan.calls.size == 10
 }
 
+test "a server that cancels many calls doesn't make it scan more often" {
+  var poller = start()
+  for _ in 0..95 { expect poller.is_silent_for(10ms) }
+  expect ConfigFolder.scan.calls.size == 10
+}
+
 test "by default, it polls every 200ms and waits for a second of quiet" {
   expect Timing {} == Timing { quiet_interval: 1s, poll_interval: 200ms }
 }
