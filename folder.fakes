@@ -4,7 +4,8 @@ pub shared type FakeFolder {
   pub files: Map<Text, FakeFile> = Map(),
   pub exists: Bool = true,
   pub saves: Int = 0,
-  // When each read began.
+  // When each scan and each read began.
+  pub scans: List<MonotonicTime> = [],
   pub reads: List<MonotonicTime> = [],
   // If this is set, every read fails with it.
   pub read_error: FsError? = none,
@@ -21,7 +22,8 @@ pub fn FakeFolder.save(edit self, name: Str, text: Str) {
 }
 
 pub FakeFolder is ConfigFolder {
-  fn scan(self, _folder: Path) -> ConfigFolder.scan {
+  fn scan(edit self, _folder: Path) -> ConfigFolder.scan {
+    @scans.push(Clock.monotonic())
     if not @exists { return :ok(:unreadable(:missing)) }
     entries = @files.map((name, file) => Entry { name, state: :present(file.stamp()) })
     :ok(:listed(entries.sorted_by(entry => entry.name[..])))

@@ -55,6 +55,37 @@ test "a server that cancels many calls doesn't make it scan more often" {
   expect ConfigFolder.scan.calls.size == 10
 }
 
+type Millis = Int where 1 <= it <= 1500
+type Step = await_for(Millis) | work_for(Millis) | save | toggle_read_error
+type Steps = List<Step> where it.size <= 30
+
+test "however the server calls, scans come a poll interval apart" (steps: Steps) {
+  var poller = start()
+  for step in steps {
+    match step {
+      :await_for(time) => {
+        _ = poller.is_silent_for(1ms * time)
+
+        // A scan that's due is never put off.
+        expect ConfigFolder.scans.last() is some(last) and Clock.monotonic() - last <= 100ms
+      }
+      :work_for(time) => sim.sleep(1ms * time)
+      :save => ConfigFolder.save("a.conf", "a2")
+      :toggle_read_error => {
+        ConfigFolder.read_error = if ConfigFolder.read_error is none { :too_many } else { none }
+      }
+    }
+  }
+
+  var too_soon = List<MonotonicTime>()
+  for at, time in ConfigFolder.scans {
+    if at > 0 and time - ConfigFolder.scans[at - 1] < 100ms { too_soon.push(time) }
+  }
+
+  // Only the scan that confirms a reading of the two files comes any sooner.
+  expect too_soon == ConfigFolder.reads.chunks(2).map(reads => reads[0])
+}
+
 test "by default, it polls every 200ms and waits for a second of quiet" {
   expect Timing {} == Timing { quiet_interval: 1s, poll_interval: 200ms }
 }
