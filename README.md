@@ -80,7 +80,7 @@ The proofs take the system's answers as given: the folder's names, each file's m
 
 ## What's only tested
 - That each kind of edit changes what the system reports about a file. An edit that changes none of it can't be seen.
-- That `next` keeps polling at the poll interval until it has an update or is canceled, and that dropping it loses nothing.
+- That `next` keeps polling at the poll interval until it has an update or is canceled, and that dropping it loses nothing and causes no extra scans.
 - So, over many calls, that a newer version never has older contents, and that the last edit always arrives, once. Those are tried against a plain model, with saves and cancels at generated times, with simulated disk faults, and from Rust with a second thread editing real files.
 - The order and wording of a rejection's problems, and that none is repeated.
 - That a pipe with a config file's name doesn't hang the watcher, and that Rust gets the values that the library returned.

@@ -17,6 +17,7 @@ pub type Poller {
   pub readonly folder: Path,
   poll_interval: Interval,
   pub readonly debouncer: Debouncer,
+  last_scan_ended: MonotonicTime? = none,
   unconfirmed: Reading? = none,
   reported: Report? = none,
 }
@@ -58,12 +59,25 @@ pub fn Poller.next(edit self) -> Snapshot fails NoAnswer {
     if Poller.poll called { was_left_by_last_poll(poller) } else { identical(poller, old self) }
   }
 
-  claim if Poller.poll never failed { was_left_by_last_poll(self) }
+  claim if Poller.poll never failed {
+    if Poller.poll called { was_left_by_last_poll(self) } else { identical(self, old self) }
+  }
+
+  // An earlier call may have scanned just now. If a scan is due, this mustn't sleep even for 0s,
+  // since a server may cancel every call at its first wait.
+  if @unconfirmed is none and @last_scan_ended is some(ended) {
+    time_left = @poll_interval - (Clock.monotonic() - ended)
+    if time_left > 0s { sleep(time_left) }
+  }
 
   loop {
     if @poll() is some(snapshot) { return snapshot }
-    if @unconfirmed is none and tasks.sleep(@poll_interval) is not :woke { fail NoAnswer {} }
+    if @unconfirmed is none { sleep(@poll_interval) }
   }
+}
+
+fn sleep(time: Duration) fails NoAnswer {
+  if tasks.sleep(time) is not :woke { fail NoAnswer {} }
 }
 
 spec fn was_left_by_last_poll(poller: Poller) -> Bool {
@@ -171,6 +185,7 @@ fn Poller.poll(edit self) -> Snapshot? fails NoAnswer {
   }
 
   latest = scan(@folder)
+  @last_scan_ended = latest.ended
   is_quiet = @debouncer.observe(latest)
   if @unconfirmed is some(reading) and reading.listing != latest.listing { @unconfirmed = none }
 
