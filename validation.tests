@@ -109,3 +109,18 @@ test "a folder that can't be read isn't called empty" {
   failure = Unreadable { file: none, reason: :missing }
   expect check(Snapshot { unreadable: [failure] }, route_rules).problems == [:unreadable(failure)]
 }
+
+test "text that's read differently from how it looks doesn't hide a broken reference" {
+  text = each(
+    // A web page indents with no-break spaces, and some keyboards type one by accident.
+    "[route shop]\n\u{a0}\u{a0}pool = api",
+    "[route shop]\npool\u{a0}= api",
+    "[route\u{200b} shop]\npool = api",
+    // Two files that were joined, of which the second had a byte order mark.
+    "[route shop]\n\u{feff}pool = api",
+    // Many editors show a CR as the end of a line.
+    "# Routes\r[route shop]\rpool = api\r",
+  )
+
+  expect messages([("a.conf", text)]) != []
+}
