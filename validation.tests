@@ -1,3 +1,4 @@
+import unicode
 import ./snapshot { File }
 
 const route_rules: List<ReferenceRule> = [
@@ -122,5 +123,24 @@ test "text that's read differently from how it looks doesn't hide a broken refer
     "# Routes\r[route shop]\rpool = api\r",
   )
 
+  expect messages([("a.conf", text)]) != []
+}
+
+test "no blank or invisible character, wherever it's put, hides a broken reference" {
+  text = "# Routes\n[route shop]\npool = api\n"
+  for code in 0..=0x10ffff {
+    char = Char.of(u32(code)) else continue
+    is_blank = unicode.category(char).label is "Cc" | "Cf" | "Zs" | "Zl" | "Zp"
+    if not is_blank and not unicode.is_default_ignorable(char) { continue }
+    for at in 0..=text.size {
+      changed = "{text[..at]}{char}{text[at..]}"
+      expect messages([("a.conf", changed)]) != []
+    }
+  }
+}
+
+test "no mixture of line ends hides a broken reference" {
+  lines = ["# Routes", "[route shop]", "prefix = /", "pool = api"]
+  text = lines.map(line => "{line}{each("\n", "\r\n", "\r", "\n\r")}").join("")
   expect messages([("a.conf", text)]) != []
 }
