@@ -20,7 +20,8 @@
 - A set is also rejected for a line that can't be parsed, a kind and name that are defined twice, or a `.conf` file that can't be read. The problems come in order of file and line.
 - A name that's defined only in an unreadable file, or by a bad header, counts as undefined. Settings below a bad header aren't checked for references, since their section has no kind.
 - Kinds, names and keys are single words, and case matters. A value is the rest of its line, trimmed, with no quoting. To refer to several sections, repeat the key.
-- Files are UTF-8, and may have CR LF line ends and a byte order mark.
+- A kind or a key can't have a character that doesn't show, such as a no-break or zero-width space. Only ASCII spaces and tabs indent a line or separate its words.
+- Files are UTF-8, and may have CR LF line ends and a byte order mark. A CR in the middle of a line, even of a comment, makes it a bad line.
 - Every change that settles on valid files gets a new version, even a `touch`, a `chmod` or a return to earlier contents. A rejected set uses up no version.
 - A server that's slow to call `next` gets the newest files, and skips those in between.
 - A missing folder is a rejection, and the watcher carries on. A failed read is tried again after each quiet interval, and is reported again only if the files or the failures have changed.

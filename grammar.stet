@@ -1,5 +1,6 @@
 // What a config file says. Only claims use this, and it shares no code with the parser.
 
+import unicode
 import ./syntax { BadLine, LineFault, Section }
 
 // A header holds its kind and name, and a setting holds its key and value.
@@ -12,6 +13,7 @@ pub spec type Meaning =
 pub spec fn meaning(line: [u8]) -> Meaning {
   opaque
   text = line.trim()
+  if text.has('\r') { return :bad(:stray_carriage_return) }
   if text.size == 0 or text[0] == '#' { return :blank }
   if text.utf8() is none { return :bad(:not_utf8) }
   if text[0] == '[' {
@@ -19,13 +21,24 @@ pub spec fn meaning(line: [u8]) -> Meaning {
     inner = text[1..text.size - 1]
     words = inner.word_list()
     if inner.has('[') or inner.has(']') or words.size != 2 { return :bad(:bad_header) }
+    if not is_visible(words[0]) { return :bad(:hidden_character) }
     return :header(words[0], words[1])
   }
 
   equals = text.find_or_end('=')
   keys = text[..equals].word_list()
   if equals == text.size or keys.size != 1 { return :bad(:bad_setting) }
+  if not is_visible(keys[0]) { return :bad(:hidden_character) }
   :setting(keys[0], text[equals + 1..].trim())
+}
+
+// No real text is longer than `max_items`, but one in a proof could be.
+spec fn is_visible(word: [u8]) -> Bool {
+  word.utf8() is some(text)
+    and text.size <= Size.max_items()
+    and text.chars.all(
+      char => unicode.is_printable(char) and not unicode.is_default_ignorable(char)
+    )
 }
 
 pub spec fn lines_of(contents: [u8]) -> [List<u8>] {

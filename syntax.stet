@@ -4,6 +4,7 @@
 //     [route checkout]
 //     pool = web
 
+import unicode
 import ./grammar
 
 // Where something was written. Lines count from 1.
@@ -20,7 +21,13 @@ pub data Setting { key: Text, value: Text, place: Place }
 pub data Section { kind: Text, name: Text, place: Place, settings: List<Setting> = [] }
 
 // What's wrong with a line that can't be understood.
-pub type LineFault = not_utf8 | bad_header | bad_setting | outside_section
+pub type LineFault =
+  | not_utf8
+  | bad_header
+  | bad_setting
+  | outside_section
+  | hidden_character
+  | stray_carriage_return
 
 LineFault is Shown {
   fn text(self) -> Text {
@@ -29,6 +36,8 @@ LineFault is Shown {
       :bad_header => "expected `[kind name]`"
       :bad_setting => "expected `key = value`"
       :outside_section => "the setting comes before any `[kind name]`"
+      :hidden_character => "the kind or key has an invisible character, such as a no-break space"
+      :stray_carriage_return => "the line has a CR in it, but lines have to end with LF or CR LF"
     }
   }
 }
@@ -96,6 +105,9 @@ fn parse_line(bytes: [u8]) -> Line {
   }
 
   trimmed = bytes.trim()
+
+  // An editor may show what follows a CR as a line of its own, even after a comment.
+  if trimmed.has('\r') { return :bad(:stray_carriage_return) }
   if trimmed.is_empty() or trimmed.starts_with("#") { return :blank }
   line = trimmed.utf8() else return :bad(:not_utf8)
   if line.starts_with("[") {
@@ -109,11 +121,20 @@ fn parse_header(line: Str) -> Line? {
   inner = try (try line.strip_prefix("[")).strip_suffix("]")
   if inner.has('[') or inner.has(']') { return none }
   [kind, name] = inner.words().list() else return none
+  if has_hidden_character(kind) { return :bad(:hidden_character) }
   :header(kind, name)
 }
 
 fn parse_setting(line: Str) -> Line? {
   (before, after) = line.cut('=')
   [key] = before.words().list() else return none
-  :setting(key, (try after).trim())
+  value = (try after).trim()
+  if has_hidden_character(key) { return :bad(:hidden_character) }
+  :setting(key, value)
+}
+
+// Such a kind or key looks right but matches no rule, so its references wouldn't be checked. A name
+// may have one, since a mismatch there is reported as a broken reference.
+fn has_hidden_character(word: Str) -> Bool {
+  word.chars.any(char => not unicode.is_printable(char) or unicode.is_default_ignorable(char))
 }

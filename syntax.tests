@@ -42,6 +42,23 @@ test "a setting is one word, an equals sign and a value" {
     == [(2, :bad_setting)]
 }
 
+test "a kind or a key can't have a character that doesn't show" {
+  expect faults("[a\u{200b} b]\n[c d]\n\u{a0}key = 1\nkey\u{0} = 2")
+    == [(1, :hidden_character), (3, :hidden_character), (4, :hidden_character)]
+}
+
+test "a kind or a key may be in any script, and a name, a value or a comment may hold anything" {
+  parsed = parse("a.conf", "# \u{a0}\n[größe a\u{200c}b]\n\t名前\t= 1\u{a0}000")
+  expect parsed.bad_lines == []
+  expect parsed.sections[0].name == "a\u{200c}b"
+  expect parsed.sections[0].settings == [Setting { key: "名前", value: "1\u{a0}000", place: at(3) }]
+}
+
+test "a CR may only be at either end of a line" {
+  expect faults("# a\rb\n[a b]\r\r\n\rc = d\ne = f\rg = h")
+    == [(1, :stray_carriage_return), (4, :stray_carriage_return)]
+}
+
 test "every bad line is reported" {
   contents = concat(["early = 1\n[a b]\noops\nkey = ", [0xff], "\n# ", [0xff], "\n[c\n"])
   expect faults(contents)
