@@ -23,6 +23,7 @@ pub unique type Watcher { poller: Poller, rules: List<ReferenceRule>, in_force: 
   claim every method { @rules == old @rules and @version() >= (old self).version() }
   claim every method {
     @poller.folder == old @poller.folder
+      and @poller.poll_interval == old @poller.poll_interval
       and @poller.debouncer.quiet_interval == old @poller.debouncer.quiet_interval
   }
 
@@ -32,6 +33,7 @@ export fn Watcher.new(folder: Str, rules: [ReferenceRule], timing: Timing) -> Wa
   require not folder.is_empty(), "the folder's path is empty"
   claim result.rules == rules and result.in_force is none
   claim result.poller.debouncer.quiet_interval == timing.quiet_interval
+  claim result.poller.poll_interval == timing.poll_interval
   claim result.poller.folder == system.any_path(folder)
 
   Watcher { poller: Poller.new(system.any_path(folder), timing), rules }

@@ -15,7 +15,7 @@ pub data Timing {
 // All progress is kept here and not in a call, so a canceled call loses none of it.
 pub type Poller {
   pub readonly folder: Path,
-  poll_interval: Interval,
+  pub readonly poll_interval: Interval,
   pub readonly debouncer: Debouncer,
   last_scan_ended: MonotonicTime? = none,
   unconfirmed: Reading? = none,
@@ -23,7 +23,9 @@ pub type Poller {
 }
   claim if @unconfirmed is some(reading) { accounts_for(reading.snapshot, reading.listing) }
   claim every method {
-    @folder == old @folder and @debouncer.quiet_interval == old @debouncer.quiet_interval
+    @folder == old @folder
+      and @poll_interval == old @poll_interval
+      and @debouncer.quiet_interval == old @debouncer.quiet_interval
   }
 
 // A snapshot, and what the scan just before it saw. It stands only if the next scan sees the same.
@@ -63,8 +65,8 @@ pub fn Poller.next(edit self) -> Snapshot fails NoAnswer {
     if Poller.poll called { was_left_by_last_poll(self) } else { identical(self, old self) }
   }
 
-  // An earlier call may have scanned just now. If a scan is due, this mustn't sleep even for 0s,
-  // since a server may cancel every call at its first wait.
+  // An earlier call may have scanned just now. But a scan that's due begins at once, since a server
+  // may cancel every call at its first wait.
   if @unconfirmed is none and @last_scan_ended is some(ended) {
     time_left = @poll_interval - (Clock.monotonic() - ended)
     if time_left > 0s { sleep(time_left) }
