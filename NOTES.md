@@ -6,6 +6,12 @@
 - **Is a folder with no config files a valid set?** It has no broken references, but it's more likely a deploy that's half done, so it's rejected. To apply an empty config, leave one empty `.conf` file.
 - **Do version numbers outlive the process?** Taken as no, since the library writes nothing. Each watcher counts from 1.
 - **Is a file that's added and removed again, before the folder goes quiet, a change?** Taken as no. It restarts the wait, but the other files are untouched, so the server hears nothing.
+- **Should there be a limit on the size of a set?** There's none, since SPEC.md gives no figure. So a `.conf` file that doesn't fit in memory, such as a misnamed dump, closes the watcher for good or gets the process killed. With a limit, it would be an ordinary rejection.
+- **Should files be read again now and then, even if their stamps haven't changed?** Taken as no, since SPEC.md says to poll sizes and timestamps. So a write through a memory mapping can be missed until the next edit.
+- **Should a file have to say that it's complete?** Taken as no. If a writer stalls for a whole quiet interval, or dies, the part that it wrote is applied if its references resolve, even if it's empty. An end marker would catch that.
+- **Should an unknown kind or key be rejected?** Taken as no, since the server only lists the keys that are references. So `Pool = api` or `pol = api` is applied, and isn't checked.
+- **Should a relative folder be fixed when the watcher is made?** Taken as no. If the server changes its working directory, the watcher reads the folder of that name there.
+- **Should a file that changes during every read be reported?** Taken as no: the wait just starts again. So on a file system that gives an open file a different stamp from its name, or a size larger than its contents, the server would never hear anything.
 
 ## Rules that must always hold
 1. My server never gets a config that refers to a name that isn't defined in that same config.
@@ -17,7 +23,7 @@
 7. The watcher reads only the config folder, and writes nothing.
 
 ## Other rules
-- A set is also rejected for a line that can't be parsed, a kind and name that are defined twice, or a `.conf` file that can't be read. The problems come in order of file and line.
+- A set is also rejected for a line that can't be parsed, a kind and name that are defined twice, or a `.conf` file that can't be read. A folder or a pipe with such a name counts as one of those. The problems come in order of file and line.
 - A name that's defined only in an unreadable file, or by a bad header, counts as undefined. Settings below a bad header aren't checked for references, since their section has no kind.
 - Kinds, names and keys are single words, and case matters. A value is the rest of its line, trimmed, with no quoting. To refer to several sections, repeat the key.
 - A kind or a key can't have a character that doesn't show, such as a no-break or zero-width space. Only ASCII spaces and tabs indent a line or separate its words.

@@ -49,9 +49,11 @@ async fn watch() -> Result<(), stet::CallError> {
 ```
 
 - `next` runs on any executor, and polls only while it's awaited. It's safe to drop, as in a `select!`, since the next call carries on from there. `current` returns the config that's in force.
-- Scanning, reading and checking block the thread that awaits. That took about 2 s and 1.5 GB for a million sections (33 MB), so give a large config a thread of its own.
+- Scanning, reading and checking block the thread that awaits. That took about 2 s and 1.5 GB for a million sections (33 MB), so give a large config a thread of its own. There's no limit on size, and a file that doesn't fit in memory ends the watcher, or the process.
 - Choose a quiet interval that's longer than a tick of the disk's clock, which is 2 s on FAT. Two writes of the same size in one tick look like one.
-- Only references are checked. A route with no `pool` at all, or a value that should be a number, is for your server to handle.
+- Have tools save by writing a new file and renaming it. A file that's left half written for a quiet interval is taken as it is, and a write through a memory mapping may not be seen.
+- Give an absolute path if your server changes its working directory.
+- Only references are checked. A route with no `pool` at all, a misspelled key, or a value that should be a number, is for your server to handle.
 
 ## What's proved
 The proofs take the system's answers as given: the folder's names, each file's metadata and bytes, and the clock.
@@ -83,4 +85,5 @@ The proofs take the system's answers as given: the folder's names, each file's m
 - That `next` keeps polling at the poll interval until it has an update or is canceled, and that dropping it loses nothing and causes no extra scans.
 - So, over many calls, that a newer version never has older contents, and that the last edit always arrives, once. Those are tried against a plain model, with saves and cancels at generated times, with simulated disk faults, and from Rust with a second thread editing real files.
 - The order and wording of a rejection's problems, and that none is repeated.
+- That no invisible character or odd line end hides a broken reference.
 - That a pipe with a config file's name doesn't hang the watcher, and that Rust gets the values that the library returned.
