@@ -195,6 +195,29 @@ fn a_large_set_is_checked_in_full() {
 }
 
 #[test]
+fn a_huge_file_is_an_ordinary_rejection() {
+    let folder = Folder::new("huge");
+    folder.save("pools.conf", "[pool web]\n");
+    folder.save("routes.conf", "[route shop]\npool = web\n");
+    let mut watcher = watch(&folder);
+    let first = applied(&mut watcher);
+
+    // The file is sparse, so it takes no room on the disk.
+    let dump = folder.path.join("dump.conf");
+    fs::File::create(&dump).unwrap().set_len(1 << 40).unwrap();
+    let messages: Vec<String> = rejected(&mut watcher).iter().map(Problem::to_string).collect();
+    assert_eq!(
+        messages,
+        ["the files add up to 1,099,511,627,811 bytes, over the limit of 8,388,608, \
+          and the largest is dump.conf"]
+    );
+    assert_eq!(watcher.current().unwrap(), Some(first));
+
+    fs::remove_file(dump).unwrap();
+    assert_eq!(applied(&mut watcher).version, 2);
+}
+
+#[test]
 fn bad_arguments_are_refused() {
     let refusal = |folder, timing| Watcher::new(folder, &[], &timing).err().map(|error| error.kind);
     for (folder, timing) in [
