@@ -15,6 +15,7 @@ pub port ConfigFolder {
   // wait, since a server that cancels the call at each wait would then never get to the end of a
   // large set.
   read(folder: Path, name: Str, stamp: Stamp) reads folder -> ok(List<u8>) | failed(FsError)
+    claim if result is :ok(contents) { contents.size == stamp.size }
 }
 
 // What one scan saw. The files are sorted by name, so two listings are equal unless one changed.
@@ -77,6 +78,11 @@ pub RealFolder is ConfigFolder {
 
     claim file_details.open_regular_file.calls.size == 1
     claim before file_details.open_regular_file(path) { path == path_of(folder, name) }
+
+    // However the file has grown since the scan, no more is taken in than was listed.
+    claim before io.File.read_exact(_, _, wanted) {
+      wanted <= stamp.size and io.File.read_exact never called
+    }
 
     // The contents are the whole file, as large as it was once it had been opened.
     claim if result is :ok(contents) {

@@ -2,10 +2,12 @@
 
 import system
 import ./folder { ConfigFolder, RealFolder }
-import ./poller { Poller, Timing }
+import ./poller { Poller, SizeLimit, Timing }
 import ./snapshot { Snapshot }
 import ./syntax { Section }
 import ./validation { Checked, Problem, ReferenceRule, all_references_resolve }
+
+const default_size_limit: SizeLimit = 8 << 20
 
 // A set of files that was accepted. The sections are in order of file name, and then of line.
 pub data Config { version: Int, sections: List<Section> }
@@ -23,20 +25,41 @@ pub unique type Watcher { poller: Poller, rules: List<ReferenceRule>, in_force: 
   claim every method { @rules == old @rules and @version() >= (old self).version() }
   claim every method {
     @poller.folder == old @poller.folder
+      and @poller.size_limit == old @poller.size_limit
       and @poller.poll_interval == old @poller.poll_interval
       and @poller.debouncer.quiet_interval == old @poller.debouncer.quiet_interval
   }
 
 // The rules say which settings are references. Nothing is read until `next` is called, so the
-// folder needn't exist yet.
+// folder needn't exist yet. The files may add up to 8 MiB.
 export fn Watcher.new(folder: Str, rules: [ReferenceRule], timing: Timing) -> Watcher {
   require not folder.is_empty(), "the folder's path is empty"
-  claim result.rules == rules and result.in_force is none
-  claim result.poller.debouncer.quiet_interval == timing.quiet_interval
-  claim result.poller.poll_interval == timing.poll_interval
+  claim result.is_new(rules, timing, 8_388_608)
   claim result.poller.folder == system.any_path(folder)
 
-  Watcher { poller: Poller.new(system.any_path(folder), timing), rules }
+  Watcher.with_size_limit(folder, rules, timing, default_size_limit)
+}
+
+// Like `new`, but the files may add up to `size_limit` bytes.
+export fn Watcher.with_size_limit(
+  folder: Str,
+  rules: [ReferenceRule],
+  timing: Timing,
+  size_limit: SizeLimit,
+) -> Watcher {
+  require not folder.is_empty(), "the folder's path is empty"
+  claim result.is_new(rules, timing, size_limit)
+  claim result.poller.folder == system.any_path(folder)
+
+  Watcher { poller: Poller.new(system.any_path(folder), timing, size_limit), rules }
+}
+
+spec fn Watcher.is_new(self, rules: [ReferenceRule], timing: Timing, size_limit: Int) -> Bool {
+  @rules == rules
+    and @in_force is none
+    and @poller.debouncer.quiet_interval == timing.quiet_interval
+    and @poller.poll_interval == timing.poll_interval
+    and @poller.size_limit == size_limit
 }
 
 // Waits until the files have changed and gone quiet, and then applies or rejects them. The first
@@ -57,11 +80,12 @@ export fn Watcher.next(edit self) waits -> Update fails NoAnswer {
     last Poller.next returned read and is_verdict(result, validation.check(read, @rules))
   }
 
-  // An applied config is all that those files say, and nothing else.
+  // An applied config is all that those files say, and nothing else. They're within the limit.
   claim if succeeds and result is :applied(config) {
     last Poller.next returned read
       and read.unreadable.is_empty()
       and validation.are_sections_of(config.sections, read.files)
+      and read.bytes_held() <= @poller.size_limit
   }
 
   // The poller carries on from where it was, and whatever it gives out reaches the server.

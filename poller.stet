@@ -12,9 +12,13 @@ pub data Timing {
   poll_interval: Interval = 200ms,
 }
 
+// The most bytes that the config files may add up to.
+pub type SizeLimit = Int where it > 0, "has to be more than zero"
+
 // All progress is kept here and not in a call, so a canceled call loses none of it.
 pub type Poller {
   pub readonly folder: Path,
+  pub readonly size_limit: SizeLimit,
   pub readonly poll_interval: Interval,
   pub readonly debouncer: Debouncer,
   last_scan_ended: MonotonicTime? = none,
@@ -22,8 +26,10 @@ pub type Poller {
   reported: Report? = none,
 }
   claim if @unconfirmed is some(reading) { accounts_for(reading.snapshot, reading.listing) }
+  claim if @unconfirmed is some(reading) { reading.snapshot.bytes_held() <= @size_limit }
   claim every method {
     @folder == old @folder
+      and @size_limit == old @size_limit
       and @poll_interval == old @poll_interval
       and @debouncer.quiet_interval == old @debouncer.quiet_interval
   }
@@ -34,11 +40,12 @@ data Reading { listing: Listing, snapshot: Snapshot }
 // Enough about the last snapshot to tell whether another would be news.
 data Report { listing: Listing, unreadable: List<Unreadable> }
 
-pub fn Poller.new(folder: Path, timing: Timing) -> Poller {
+pub fn Poller.new(folder: Path, timing: Timing, size_limit: SizeLimit) -> Poller {
   claim result.unconfirmed is none and result.reported is none
 
   Poller {
     folder,
+    size_limit,
     poll_interval: timing.poll_interval,
     debouncer: Debouncer.new(timing.quiet_interval),
   }
@@ -51,6 +58,8 @@ pub fn Poller.next(edit self) -> Snapshot fails NoAnswer {
   claim if succeeds {
     last Poller.poll returned some(snapshot) and result == snapshot
   }
+
+  claim if succeeds { result.bytes_held() <= @size_limit }
 
   // No snapshot is dropped, whether by polling again or by failing.
   claim before Poller.poll(_) { Poller.poll never returned some(_) }
@@ -91,6 +100,9 @@ fn Poller.poll(edit self) -> Snapshot? fails NoAnswer {
   claim before ConfigFolder.scan(scanned) { scanned == old @folder }
   claim before ConfigFolder.read(read_from, _, _) { read_from == old @folder }
 
+  // Even a reading that's thrown away takes in no more than the limit.
+  claim bytes_asked_for(ConfigFolder.read.calls) <= @size_limit
+
   // The debouncer sees every scan, and files are read only when it has just found the folder quiet.
   claim if succeeds {
     ConfigFolder.scan.calls.size == 1 and Debouncer.observe.calls.size == 1
@@ -113,7 +125,7 @@ fn Poller.poll(edit self) -> Snapshot? fails NoAnswer {
   claim before ConfigFolder.scan(_) { Clock.monotonic.calls.size == 1 }
 
   claim before ConfigFolder.read(_, _, _) { last Debouncer.observe returned true }
-  claim before read_all(_, listing) {
+  claim before read_all(_, listing, _) {
     last ConfigFolder.scan returned :ok(seen) and listing == seen
   }
 
@@ -171,7 +183,7 @@ fn Poller.poll(edit self) -> Snapshot? fails NoAnswer {
   }
 
   // Files that have been given out in full aren't read again until they change.
-  claim before read_all(_, listing) {
+  claim before read_all(_, listing, _) {
     not (old @reported is some(report)
       and report.listing == listing
       and report.unreadable.is_empty())
@@ -197,7 +209,7 @@ fn Poller.poll(edit self) -> Snapshot? fails NoAnswer {
   if @unconfirmed.take() is some(reading) { return @report(reading) }
 
   if is_quiet and not @has_read_in_full(latest.listing) {
-    match read_all(@folder, latest.listing) {
+    match read_all(@folder, latest.listing, @size_limit) {
       some(snapshot) => @unconfirmed = Reading { listing: latest.listing, snapshot }
       none => @debouncer.restart()
     }
@@ -244,9 +256,11 @@ fn scan(folder: Path) -> Scan fails NoAnswer {
 }
 
 // Returns none if a read shows that a file has changed since it was listed.
-fn read_all(folder: Path, listing: Listing) -> Snapshot? {
+fn read_all(folder: Path, listing: Listing, size_limit: SizeLimit) -> Snapshot? {
   claim (result is none) == ConfigFolder.read returned :failed(:changed | :missing)
   claim if result is some(snapshot) { accounts_for(snapshot, listing) }
+  claim bytes_asked_for(ConfigFolder.read.calls) <= size_limit
+  claim if result is some(snapshot) { snapshot.bytes_held() <= size_limit }
 
   // Each read asks for the very file that was listed under its name.
   claim before ConfigFolder.read(_, name, stamp) {
@@ -303,6 +317,10 @@ fn read_all(folder: Path, listing: Listing) -> Snapshot? {
   }
 
   snapshot
+}
+
+spec fn bytes_asked_for(calls: [CallOf<ConfigFolder.read>]) -> Int {
+  calls.sum(call => call.args.stamp.size)
 }
 
 spec fn files_read(calls: [CallOf<ConfigFolder.read>]) -> [File] {

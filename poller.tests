@@ -7,11 +7,11 @@ import ./folder { FakeFolder, RealFolder }
 with ConfigFolder = FakeFolder {}, Fs, Disk, FileInfo, FileControl = FakeDisk.new()
 
 // Starts on a folder of two files.
-fn start() -> Poller {
+fn start(size_limit: SizeLimit = 1000) -> Poller {
   sim.set_max_delay(0s)
   ConfigFolder.save("a.conf", "a1")
   ConfigFolder.save("b.conf", "b1")
-  Poller.new("conf", Timing { quiet_interval: 1s, poll_interval: 100ms })
+  Poller.new("conf", Timing { quiet_interval: 1s, poll_interval: 100ms }, size_limit)
 }
 
 fn Snapshot.texts(self) -> List<Text> { @files.map(file => file.contents.utf8_lossy()) }
@@ -157,7 +157,7 @@ test "a release that's rolled back during the read isn't taken for the one in pl
 
   // The link is the folder, or one of its files. The second scan is the one that finds it quiet.
   (folder, link): (Path, Path) = each(("current", "current"), ("conf", "conf/a.conf"))
-  var poller = Poller.new(folder, Timing { quiet_interval: 1s, poll_interval: 1s })
+  var poller = Poller.new(folder, Timing { quiet_interval: 1s, poll_interval: 1s }, 1000)
   (snapshot, waited) = with ConfigFolder = RealFolder {} {
     with ConfigFolder = RolledBack { link, after_scan: 2 } { poller.timed_next() }
   }
@@ -204,7 +204,7 @@ test "every file is in the snapshot as it is, whatever it holds" {
 test "a file that can't be looked up isn't read" {
   var poller = start()
   listing: Listing = :listed([Entry { name: "a.conf", state: :unreadable(:denied) }])
-  expect read_all(poller.folder, listing)
+  expect read_all(poller.folder, listing, poller.size_limit)
     == Snapshot { unreadable: [Unreadable { file: "a.conf", reason: :denied }] }
   expect ConfigFolder.reads.is_empty()
 }
