@@ -6,7 +6,6 @@
 - **Is a folder with no config files a valid set?** It has no broken references, but it's more likely a deploy that's half done, so it's rejected. To apply an empty config, leave one empty `.conf` file.
 - **Do version numbers outlive the process?** Taken as no, since the library writes nothing. Each watcher counts from 1.
 - **Is a file that's added and removed again, before the folder goes quiet, a change?** Taken as no. It restarts the wait, but the other files are untouched, so the server hears nothing.
-- **Should there be a limit on the size of a set?** There's none, since SPEC.md gives no figure. So a `.conf` file that doesn't fit in memory, such as a misnamed dump, closes the watcher for good or gets the process killed. With a limit, it would be an ordinary rejection.
 - **Should files be read again now and then, even if their stamps haven't changed?** Taken as no, since SPEC.md says to poll sizes and timestamps. So a write through a memory mapping can be missed until the next edit.
 - **Should a file have to say that it's complete?** Taken as no. If a writer stalls for a whole quiet interval, or dies, the part that it wrote is applied if its references resolve, even if it's empty. An end marker would catch that.
 - **Should an unknown kind or key be rejected?** Taken as no, since the server only lists the keys that are references. So `Pool = api` or `pol = api` is applied, and isn't checked.
@@ -15,15 +14,18 @@
 
 ## Rules that must always hold
 1. My server never gets a config that refers to a name that isn't defined in that same config.
-2. When my files are rejected, I'm told the file and line of every broken reference, and the last good config stays in force.
+2. When my files are rejected, I'm told the file and line of every broken reference, and the last good config stays in force. The one exception to listing them is a set that's over the size limit.
 3. My files aren't read until they've been left alone for a full quiet interval.
 4. If I save while the files are being read, what was read is thrown away and the wait starts again.
 5. Version numbers only go up, and my server never gets a config that's older than one it has seen.
 6. Once I stop editing, my server hears of the result, once.
 7. The watcher reads only the config folder, and writes nothing.
+8. However large my files are, or grow while they're being read, one reading never takes in more bytes than the limit, and no set over the limit is applied.
 
 ## Other rules
 - A set is also rejected for a line that can't be parsed, a kind and name that are defined twice, or a `.conf` file that can't be read. A folder or a pipe with such a name counts as one of those. The problems come in order of file and line.
+- A set is too large if the sizes of its config files add up to more than the limit, which has to be above zero. Once it has gone quiet, it's rejected unread, with one problem: the total, the limit and the largest file, the first by name in a tie. Like any rejection, that's reported once for each change.
+- A link counts for the size of its file, even if that file is counted under another name too. A subfolder, a pipe or a file that can't be looked up counts for nothing.
 - A name that's defined only in an unreadable file, or by a bad header, counts as undefined. Settings below a bad header aren't checked for references, since their section has no kind.
 - Kinds, names and keys are single words, and case matters. A value is the rest of its line, trimmed, with no quoting. To refer to several sections, repeat the key.
 - A kind or a key can't have a character that doesn't show, such as a no-break or zero-width space. Only ASCII spaces and tabs indent a line or separate its words.

@@ -23,15 +23,29 @@ pub type Listing = listed(List<Entry>) | unreadable(FsError)
 
 pub data Entry { name: Text, state: FileState }
 
+// How much this file adds to the size of the set.
+pub fn Entry.size(self) -> FileSize {
+  claim result == if @state is :present(stamp) { stamp.size } else { 0 }
+
+  match @state {
+    :present(stamp) => stamp.size
+    :unreadable(_) => 0
+  }
+}
+
+pub type FileSize = Int where it >= 0
+
 pub type FileState = present(Stamp) | unreadable(FsError)
 
 // `cp -p` and `rsync -t` can keep a file's size and `modified`, but they can't set `changed`. The
 // device and inode show that a link now leads to another file.
-pub data Stamp { size: Int, modified: FileTime, changed: FileTime, device: Int, inode: Int }
+pub data Stamp { size: FileSize, modified: FileTime, changed: FileTime, device: Int, inode: Int }
 
 fn Stamp.of(file: Metadata) -> Stamp {
-  Metadata { size, modified, changed, device, inode, .. } = file
-  Stamp { size, modified, changed, device, inode }
+  Metadata { kind, size, modified, changed, device, inode, .. } = file
+
+  // The system gives a subfolder a size too, but that has nothing to read.
+  Stamp { size: if kind is :file { size } else { 0 }, modified, changed, device, inode }
 }
 
 pub data RealFolder {}
@@ -72,7 +86,6 @@ pub RealFolder is ConfigFolder {
     claim never uses files except [
       file_details.open_regular_file,
       file_details.metadata_of,
-      io.File.size,
       io.File.read_exact,
     ]
 
@@ -84,12 +97,11 @@ pub RealFolder is ConfigFolder {
       wanted <= stamp.size and io.File.read_exact never called
     }
 
-    // The contents are the whole file, as large as it was once it had been opened.
+    // The contents are the whole file, as large as it was listed.
     claim if result is :ok(contents) {
-      last io.File.size returned size
-        and any io.File.read_exact(_, at, wanted) returned some(bytes) {
-          at == 0 and wanted == size and bytes == contents
-        }
+      any io.File.read_exact(_, at, wanted) returned some(bytes) {
+        at == 0 and wanted == stamp.size and bytes == contents
+      }
     }
 
     // They're from the file that the scan saw, and it was still unchanged once they had been read.
@@ -101,7 +113,6 @@ pub RealFolder is ConfigFolder {
     // A failure keeps its reason. One that was taken for a change would never be reported.
     claim if result is :failed(reason) {
       any file_details.open_regular_file failed e { e.reason == reason }
-        or any io.File.size failed e { e.reason == reason }
         or any io.File.read_exact failed e { e.reason == reason }
         or any file_details.metadata_of failed e { e.reason == reason }
         or (reason is :changed and io.File.read_exact returned none)
@@ -116,7 +127,7 @@ pub RealFolder is ConfigFolder {
 // Unlike io.read, this doesn't hang on a named pipe.
 fn read_unchanged(path: Path, stamp: Stamp) -> List<u8> fails io.Error {
   file = file_details.open_regular_file(path)
-  contents = file.read_exact(0, file.size()) else fail file.error(:changed)
+  contents = file.read_exact(0, stamp.size) else fail file.error(:changed)
 
   // The next scan can't tell if a link led somewhere else just while this file was being opened.
   if Stamp.of(file_details.metadata_of(file)) != stamp { fail file.error(:changed) }
@@ -152,7 +163,7 @@ fn look_up(folder: Path, name: Str) -> FileState {
 }
 
 spec fn is_stamp_of(stamp: Stamp, file: Metadata) -> Bool {
-  stamp.size == file.size
+  stamp.size == (if file.kind is :file { file.size } else { 0 })
     and stamp.modified == file.modified
     and stamp.changed == file.changed
     and stamp.device == file.device

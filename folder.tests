@@ -17,7 +17,7 @@ fn entries() -> List<Entry> {
 fn listed_stamp(name: Str) -> Stamp {
   if look_up("conf", name) is :present(stamp) { return stamp }
   time = FileTime.from_seconds(0)
-  Stamp { size: -1, modified: time, changed: time, device: 0, inode: 0 }
+  Stamp { size: 0, modified: time, changed: time, device: 0, inode: 0 }
 }
 
 fn read_listed(name: Str) -> ConfigFolder.read {
@@ -152,8 +152,16 @@ test "a cancel isn't taken for a file that can't be read" {
 
 test "a file that shrinks or is removed as it's read shows as a change" {
   Fs.write_file("conf/a.conf", "one")
-  Disk.size.answer_next(:ok(4))
+  Disk.read_at.answer_next(:ok(0))
   expect read_listed("a.conf") is :failed(:changed)
   io.remove("conf/a.conf")
   expect read_listed("a.conf") is :failed(:missing)
+}
+
+test "a file that has grown since the scan is read only as far as its listed size" {
+  Fs.write_file("conf/a.conf", "one")
+  stamp = listed_stamp("a.conf")
+  Fs.write_file("conf/a.conf", "x".repeat(10_000))
+  expect ConfigFolder.read("conf", "a.conf", stamp) is :failed(:changed)
+  expect Disk.read_at.calls.map(call => call.result) == [:ok(3)]
 }

@@ -84,6 +84,7 @@ export fn Watcher.next(edit self) waits -> Update fails NoAnswer {
   claim if succeeds and result is :applied(config) {
     last Poller.next returned read
       and read.unreadable.is_empty()
+      and read.too_large is none
       and validation.are_sections_of(config.sections, read.files)
       and read.bytes_held() <= @poller.size_limit
   }

@@ -8,8 +8,16 @@ with Fs, Disk, FileInfo, FileControl = FakeDisk.new()
 
 const pool_rule = ReferenceRule { from_kind: "route", key: "pool", to_kind: "pool" }
 
-fn watch() -> Watcher {
-  Watcher.new("conf", [pool_rule], Timing { quiet_interval: 1s, poll_interval: 100ms })
+const test_timing = Timing { quiet_interval: 1s, poll_interval: 100ms }
+
+fn watch() -> Watcher { Watcher.new("conf", [pool_rule], test_timing) }
+
+fn watch_up_to(size_limit: SizeLimit) -> Watcher {
+  Watcher.with_size_limit("conf", [pool_rule], test_timing, size_limit)
+}
+
+fn too_large(total: Int, limit: Int, largest: Str) -> Text {
+  "the files add up to {total} bytes, over the limit of {limit}, and the largest is {largest}"
 }
 
 fn save_route(pool: Str) {
@@ -135,6 +143,33 @@ test "a file that can't be read keeps the others from being applied" {
   expect watcher.await_for(1m) == "v2: web shop"
 }
 
+test "a set of exactly the limit is applied, and one byte more is rejected" {
+  save_pool("web")
+  save_route("web")
+  var watcher = watch_up_to(35)
+  expect watcher.await_for(1m) == "v1: web shop"
+
+  Fs.write_file("conf/routes.conf", "[route shop]\npool = web\n\n")
+  expect watcher.await_for(1m) == too_large(36, 35, "routes.conf")
+  expect watcher.current()?.summary() == "v1: web shop"
+  expect watcher.await_for(1m) == "nothing"
+
+  save_route("web")
+  expect watcher.await_for(1m) == "v2: web shop"
+}
+
+test "a tie for the largest goes to the first name, and only config files count" {
+  Fs.write_file("conf/a.conf", "[pool web]\n")
+  Fs.write_file("conf/b.conf", "[pool api]\n")
+  var watcher = watch_up_to(21)
+  expect watcher.await_for(1m) == too_large(22, 21, "a.conf")
+  expect watcher.current() is none
+
+  io.remove("conf/a.conf")
+  for name in ["dump.sql", ".old.conf"] { Fs.write_file("conf/{name}", "x".repeat(1000)) }
+  expect watcher.await_for(1m) == "v1: api"
+}
+
 type FileName = a | b | c
 type Name = web | api
 type Contents = empty | garbled | pool(Name) | route(Name)
@@ -151,7 +186,18 @@ fn Contents.written(self, file: FileName) -> Text {
 }
 
 // Works out from NOTES.md what a folder holds: the names of its sections, and its problems.
-fn judge(files: Map<FileName, Contents>) -> (List<Text>, List<Text>) {
+fn judge(files: Map<FileName, Contents>, size_limit: Int) -> (List<Text>, List<Text>) {
+  var total = 0, largest = FileName.a, largest_size = 0
+  for file in FileName.all {
+    size = (files.get(file) else :empty).written(file).size
+    total += size
+    if size > largest_size { (largest, largest_size) = (file, size) }
+  }
+
+  if total > size_limit {
+    return ([], [too_large(total, size_limit, "{largest.name}.conf")])
+  }
+
   var names = List<Text>(), problems = List<Text>()
   if files.is_empty() { problems.push("the folder has no .conf files") }
   for file in FileName.all {
@@ -181,7 +227,10 @@ fn judge(files: Map<FileName, Contents>) -> (List<Text>, List<Text>) {
 
 test "after any edits, the update and the config in force agree with a plain model" (edits: Edits) {
   io.make_folders("conf")
-  var watcher = watch(), files = Map<FileName, Contents>()
+
+  // One route, or two pools, come to exactly the lower limit.
+  size_limit = each(20, 1000)
+  var watcher = watch_up_to(size_limit), files = Map<FileName, Contents>()
   var version = 0, in_force: Text? = none
 
   // The number of each file's last save, now and when the server last heard.
@@ -202,7 +251,7 @@ test "after any edits, the update and the config in force agree with a plain mod
       :await_briefly => expect watcher.await_for(30ms) == "nothing"
       :await_result => {
         if heard != saves {
-          (names, problems) = judge(files)
+          (names, problems) = judge(files, size_limit)
           if problems.is_empty() {
             version += 1
             in_force = "v{version}: {names.join(" ")}"

@@ -3,7 +3,7 @@
 import tasks
 import ./debounce { Debouncer, Interval, Scan }
 import ./folder { ConfigFolder, Entry, FileState, Listing }
-import ./snapshot { File, Snapshot, Unreadable }
+import ./snapshot { File, Snapshot, TooLarge, Unreadable }
 
 pub data Timing {
   // How long the files have to stay unchanged before they're read.
@@ -125,8 +125,8 @@ fn Poller.poll(edit self) -> Snapshot? fails NoAnswer {
   claim before ConfigFolder.scan(_) { Clock.monotonic.calls.size == 1 }
 
   claim before ConfigFolder.read(_, _, _) { last Debouncer.observe returned true }
-  claim before read_all(_, listing, _) {
-    last ConfigFolder.scan returned :ok(seen) and listing == seen
+  claim before read_all(_, listing, size_limit) {
+    last ConfigFolder.scan returned :ok(seen) and listing == seen and size_limit == old @size_limit
   }
 
   // A read that sees a change starts the wait again.
@@ -262,6 +262,15 @@ fn read_all(folder: Path, listing: Listing, size_limit: SizeLimit) -> Snapshot? 
   claim bytes_asked_for(ConfigFolder.read.calls) <= size_limit
   claim if result is some(snapshot) { snapshot.bytes_held() <= size_limit }
 
+  // A set is turned away unread if it's over the limit, and only then.
+  claim if listing is :listed(listed) and total_size(listed) > size_limit {
+    ConfigFolder.read never called
+      and result is some(Snapshot { too_large: some(too_large), .. })
+      and describes(too_large, listed, size_limit)
+  } else {
+    result?.too_large is none
+  }
+
   // Each read asks for the very file that was listed under its name.
   claim before ConfigFolder.read(_, name, stamp) {
     listing is :listed(listed) and listed.has(Entry { name, state: :present(stamp) })
@@ -276,7 +285,7 @@ fn read_all(folder: Path, listing: Listing, size_limit: SizeLimit) -> Snapshot? 
   }
 
   // A file that has no stamp is never accepted, since a change to it couldn't be seen.
-  claim if result is some(snapshot) and listing is :listed(listed) {
+  claim if result is some(snapshot) and snapshot.too_large is none and listing is :listed(listed) {
     every entry in listed {
       if entry.state is :unreadable(reason) {
         snapshot.unreadable.has(Unreadable { file: entry.name, reason })
@@ -298,8 +307,13 @@ fn read_all(folder: Path, listing: Listing, size_limit: SizeLimit) -> Snapshot? 
     :unreadable(reason) => return Snapshot { unreadable: [Unreadable { file: none, reason }] }
   }
 
+  if check_size(entries, size_limit) is some(too_large) { return Snapshot { too_large } }
+
   var snapshot = Snapshot {}
-  for Entry { name, state } in entries {
+  for at, Entry { name, state } in entries {
+    invariant bytes_asked_for(ConfigFolder.read.calls) <= total_size(entries[..at])
+    invariant snapshot.bytes_held() <= total_size(entries[..at])
+
     stamp = match state {
       :present(stamp) => stamp
       // Without a stamp, there would be no telling whether the file changed during the read.
@@ -319,6 +333,29 @@ fn read_all(folder: Path, listing: Listing, size_limit: SizeLimit) -> Snapshot? 
   snapshot
 }
 
+fn check_size(entries: [Entry], limit: SizeLimit) -> TooLarge? {
+  claim (result is none) == (total_size(entries) <= limit)
+  claim if result is some(too_large) { describes(too_large, entries, limit) }
+
+  total = entries.sum(entry => i128(entry.size()))
+  if total <= limit { return none }
+  largest =
+    entries.max_by(entry => entry.size()) else panic("a set with no files is never too large")
+  TooLarge { total, limit, largest: largest.name }
+}
+
+spec fn total_size(entries: [Entry]) -> Int { entries.sum(entry => entry.size()) }
+
+spec fn describes(too_large: TooLarge, entries: [Entry], limit: Int) -> Bool {
+  too_large.total == total_size(entries)
+    and too_large.limit == limit
+    and any at, largest in entries {
+      largest.name == too_large.largest
+        and every entry in entries { entry.size() <= largest.size() }
+        and every earlier in entries[..at] { earlier.size() < largest.size() }
+    }
+}
+
 spec fn bytes_asked_for(calls: [CallOf<ConfigFolder.read>]) -> Int {
   calls.sum(call => call.args.stamp.size)
 }
@@ -329,8 +366,13 @@ spec fn files_read(calls: [CallOf<ConfigFolder.read>]) -> [File] {
   })
 }
 
-// No listed file is left out. If nothing is unreadable, the files are just those listed, in order.
+// No listed file is left out, unless the set is too large and they all are. If nothing is
+// unreadable, the files are just those listed, in order.
 spec fn accounts_for(snapshot: Snapshot, listing: Listing) -> Bool {
+  if snapshot.too_large is not none {
+    return snapshot.files.is_empty() and snapshot.unreadable.is_empty()
+  }
+
   match listing {
     :unreadable(reason) => {
       snapshot.files.is_empty() and snapshot.unreadable == [Unreadable { file: none, reason }]

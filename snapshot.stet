@@ -2,11 +2,20 @@
 
 import system { FsError }
 
-pub data Snapshot { files: List<File> = [], unreadable: List<Unreadable> = [] }
+pub data Snapshot {
+  files: List<File> = [],
+  unreadable: List<Unreadable> = [],
+  // If this is set, no file was read.
+  too_large: TooLarge? = none,
+}
 
 pub data File { name: Text, contents: List<u8> }
 
 // A config file that couldn't be read. If `file` is none, it's the folder itself.
 pub data Unreadable { file: Text?, reason: FsError }
+
+// The config files add up to `total` bytes, which is over the `limit`. Of the files that are
+// largest, `largest` is the first by name. A few sparse files can add up to more than 64 bits hold.
+pub data TooLarge { total: i128, limit: Int, largest: Text }
 
 pub spec fn Snapshot.bytes_held(self) -> Int { @files.sum(file => file.contents.size) }

@@ -1,7 +1,7 @@
 // Checks a set of config files as a whole.
 
 import ./grammar
-import ./snapshot { File, Snapshot, Unreadable }
+import ./snapshot { File, Snapshot, TooLarge, Unreadable }
 import ./syntax { BadLine, Place, Section, Setting }
 
 // Says that in a section of `from_kind`, the value of `key` names a section of `to_kind`.
@@ -20,6 +20,7 @@ pub type Problem =
   | bad_line(BadLine)
   | unreadable(Unreadable)
   | no_files
+  | too_large(TooLarge)
 
 Problem is Shown {
   fn text(self) -> Text {
@@ -30,6 +31,9 @@ Problem is Shown {
       :bad_line(bad) => "{bad.place}: {bad.fault}"
       :unreadable(failure) => "{failure.file else "the folder"} can't be read: {failure.reason}"
       :no_files => "the folder has no .conf files"
+      :too_large(TooLarge { total, limit, largest }) =>
+        "the files add up to {total.text().with_commas()} bytes, "
+          + "over the limit of {limit.with_commas()}, and the largest is {largest}"
     }
   }
 }
@@ -64,8 +68,12 @@ pub fn check(snapshot: Snapshot, rules: [ReferenceRule]) -> Checked {
     result.problems.has(:unreadable(failure)) == snapshot.unreadable.has(failure)
   }
 
+  claim every size: TooLarge {
+    result.problems.has(:too_large(size)) == (snapshot.too_large == size)
+  }
+
   claim result.problems.has(:no_files)
-    == (snapshot.files.is_empty() and snapshot.unreadable.is_empty())
+    == (snapshot.files.is_empty() and snapshot.unreadable.is_empty() and snapshot.too_large is none)
 
   // Good files are never turned away, and no name in an accepted set has two meanings.
   claim result.problems.is_empty() == is_valid(snapshot, result.sections, rules)
@@ -80,7 +88,8 @@ pub fn check(snapshot: Snapshot, rules: [ReferenceRule]) -> Checked {
   }
 
   var problems: List<Problem> = snapshot.unreadable.map(failure => :unreadable(failure))
-  if snapshot.files.is_empty() and snapshot.unreadable.is_empty() { problems.push(:no_files) }
+  if snapshot.too_large is some(too_large) { problems.push(:too_large(too_large)) }
+  if snapshot.files.is_empty() and problems.is_empty() { problems.push(:no_files) }
   problems.append(bad_lines.map(bad => :bad_line(bad)))
   problems.append(find_duplicates(sections).map(again => :duplicate(again)))
   problems.append(find_broken_references(sections, rules).map(broken => :broken_reference(broken)))
@@ -122,6 +131,7 @@ pub spec fn is_broken(reference: Reference, sections: [Section], rules: [Referen
 spec fn is_valid(snapshot: Snapshot, sections: [Section], rules: [ReferenceRule]) -> Bool {
   not snapshot.files.is_empty()
     and snapshot.unreadable.is_empty()
+    and snapshot.too_large is none
     and every bad: BadLine { not is_bad(bad, snapshot.files) }
     and has_unique_names(sections)
     and all_references_resolve(sections, rules)
@@ -255,6 +265,6 @@ fn Problem.position(self) -> (Str, Int) {
       | :duplicate(Duplicate { place, .. })
       | :bad_line(BadLine { place, .. }) => (place.file, place.line)
     :unreadable(failure) => (failure.file else "", 0)
-    :no_files => ("", 0)
+    :no_files | :too_large(_) => ("", 0)
   }
 }

@@ -13,12 +13,21 @@ use stet_hotconfig::{stet, Config, Problem, ReferenceRule, Timing, Update, Watch
 const QUIET: Duration = Duration::from_millis(30);
 const PATIENCE: Duration = Duration::from_secs(60);
 
+fn rules() -> [ReferenceRule; 1] {
+    [ReferenceRule { from_kind: "route".into(), key: "pool".into(), to_kind: "pool".into() }]
+}
+
+fn timing() -> Timing {
+    Timing { quiet_interval: QUIET.into(), poll_interval: stet::Micros::from_millis(3) }
+}
+
 fn watch(folder: &Folder) -> Watcher {
-    let rule =
-        ReferenceRule { from_kind: "route".into(), key: "pool".into(), to_kind: "pool".into() };
-    let timing =
-        Timing { quiet_interval: QUIET.into(), poll_interval: stet::Micros::from_millis(3) };
-    Watcher::new(folder.path.to_str().unwrap(), &[rule], &timing).unwrap()
+    Watcher::new(folder.path.to_str().unwrap(), &rules(), &timing()).unwrap()
+}
+
+fn watch_up_to(folder: &Folder, size_limit: i64) -> Watcher {
+    let path = folder.path.to_str().unwrap();
+    Watcher::with_size_limit(path, &rules(), &timing(), size_limit).unwrap()
 }
 
 /// Drops the call if it isn't done in time, as a `select!` with a timer would.
@@ -218,6 +227,25 @@ fn a_huge_file_is_an_ordinary_rejection() {
 }
 
 #[test]
+fn a_subfolder_is_unreadable_and_adds_nothing_to_the_size() {
+    let folder = Folder::new("subfolder");
+    folder.save("pools.conf", "[pool web]\n");
+    fs::create_dir(folder.path.join("old.conf")).unwrap();
+    let [problem] = &rejected(&mut watch_up_to(&folder, 11))[..] else {
+        panic!("expected one problem")
+    };
+    assert_eq!(problem.to_string(), "old.conf can't be read: it's a folder");
+}
+
+#[test]
+fn a_size_limit_of_zero_or_less_is_refused() {
+    for limit in [0, -1, i64::MIN] {
+        let refusal = Watcher::with_size_limit("conf", &[], &timing(), limit).err();
+        assert_eq!(refusal.map(|error| error.kind), Some(stet::ErrorKind::InvalidArgument));
+    }
+}
+
+#[test]
 fn bad_arguments_are_refused() {
     let refusal = |folder, timing| Watcher::new(folder, &[], &timing).err().map(|error| error.kind);
     for (folder, timing) in [
@@ -238,7 +266,7 @@ fn a_large_set_arrives_even_if_every_call_is_dropped_at_its_first_wait() {
         folder.save(&format!("{n}.conf"), "");
     }
 
-    let mut watcher = watch(&folder);
+    let mut watcher = watch_up_to(&folder, 21 << 20);
     let deadline = Instant::now() + PATIENCE;
     let update = loop {
         assert!(Instant::now() < deadline, "the config never came");
