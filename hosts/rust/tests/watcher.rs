@@ -5,9 +5,10 @@ use common::Folder;
 use std::future::Future;
 use std::os::unix::fs::symlink;
 use std::pin::pin;
+use std::sync::{Mutex, MutexGuard, PoisonError};
 use std::task::{Context, Poll, Waker};
 use std::time::{Duration, Instant};
-use std::{fs, process::Command, thread};
+use std::{env, fs, process::Command, thread};
 use stet_hotconfig::{stet, Config, Problem, ReferenceRule, Timing, Update, Watcher};
 
 const QUIET: Duration = Duration::from_millis(30);
@@ -275,4 +276,50 @@ fn a_large_set_arrives_even_if_every_call_is_dropped_at_its_first_wait() {
         }
     };
     assert!(matches!(update, Update::Applied(config) if names(&config) == ["web"]));
+}
+
+/// The tests share one working directory, so those that change it take turns.
+fn own_working_directory() -> MutexGuard<'static, ()> {
+    static TURN: Mutex<()> = Mutex::new(());
+    TURN.lock().unwrap_or_else(PoisonError::into_inner)
+}
+
+#[test]
+fn another_directorys_folder_of_the_same_name_is_not_read() {
+    let _turn = own_working_directory();
+    let (one, two) = (Folder::new("one"), Folder::new("two"));
+    one.save("pools.conf", "[pool web]\n");
+    two.save("pools.conf", "[pool stranger]\n");
+    env::set_current_dir(one.path.join("..")).unwrap();
+    let mut watcher = Watcher::new("conf", &rules(), &timing()).unwrap();
+    env::set_current_dir(two.path.join("..")).unwrap();
+    let first = applied(&mut watcher);
+    assert_eq!((first.version, names(&first)), (1, vec!["web"]));
+
+    two.save("pools.conf", "[pool intruder]\n");
+    assert_eq!(next_within(&mut watcher, QUIET * 4), None);
+
+    one.save("pools.conf", "[pool api]\n");
+    let second = applied(&mut watcher);
+    assert_eq!((second.version, names(&second)), (2, vec!["api"]));
+}
+
+#[test]
+fn a_relative_folder_may_come_later_as_a_link_that_is_swapped() {
+    let _turn = own_working_directory();
+    let home = Folder::new("live");
+    env::set_current_dir(&home.path).unwrap();
+    let mut watcher = Watcher::new("live", &rules(), &timing()).unwrap();
+    env::set_current_dir("..").unwrap();
+    let [problem] = &rejected(&mut watcher)[..] else { panic!("expected one problem") };
+    assert_eq!(problem.to_string(), "the folder can't be read: no such file or folder");
+
+    for (version, release) in [(1, "blue"), (2, "green")] {
+        fs::create_dir(home.path.join(release)).unwrap();
+        home.save(&format!("{release}/pools.conf"), &format!("[pool {release}]\n"));
+        symlink(release, home.path.join("next")).unwrap();
+        fs::rename(home.path.join("next"), home.path.join("live")).unwrap();
+        let config = applied(&mut watcher);
+        assert_eq!((config.version, names(&config)), (version, vec![release]));
+    }
 }
