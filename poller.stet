@@ -25,6 +25,8 @@ pub type Poller {
   unconfirmed: Reading? = none,
   reported: Report? = none,
 }
+  // A relative path would lead somewhere else each time that the server changed directory.
+  where folder.display().starts_with("/"), "the folder's path has to be absolute"
   claim if @unconfirmed is some(reading) { accounts_for(reading.snapshot, reading.listing) }
   claim if @unconfirmed is some(reading) { reading.snapshot.bytes_held() <= @size_limit }
   claim every method {

@@ -11,7 +11,7 @@ fn start(size_limit: SizeLimit = 1000) -> Poller {
   sim.set_max_delay(0s)
   ConfigFolder.save("a.conf", "a1")
   ConfigFolder.save("b.conf", "b1")
-  Poller.new("conf", Timing { quiet_interval: 1s, poll_interval: 100ms }, size_limit)
+  Poller.new("/here/conf", Timing { quiet_interval: 1s, poll_interval: 100ms }, size_limit)
 }
 
 fn Snapshot.texts(self) -> List<Text> { @files.map(file => file.contents.utf8_lossy()) }
@@ -156,7 +156,7 @@ test "a release that's rolled back during the read isn't taken for the one in pl
   Fs.write_file("conf/b.conf", "b1")
 
   // The link is the folder, or one of its files. The second scan is the one that finds it quiet.
-  (folder, link): (Path, Path) = each(("current", "current"), ("conf", "conf/a.conf"))
+  (folder, link): (Path, Path) = each(("/here/current", "current"), ("/here/conf", "conf/a.conf"))
   var poller = Poller.new(folder, Timing { quiet_interval: 1s, poll_interval: 1s }, 1000)
   (snapshot, waited) = with ConfigFolder = RealFolder {} {
     with ConfigFolder = RolledBack { link, after_scan: 2 } { poller.timed_next() }
