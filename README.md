@@ -31,9 +31,9 @@ The set is every `*.conf` file directly in the folder, apart from hidden ones. E
 Add `stet_hotconfig = { path = "dist/rust" }` to your dependencies. A `ReferenceRule` says which settings are references.
 
 ```rust
-use stet_hotconfig::{stet, ReferenceRule, Timing, Update, Watcher};
+use stet_hotconfig::{ReferenceRule, Timing, Update, Watcher};
 
-async fn watch() -> Result<(), stet::CallError> {
+async fn watch() -> Result<(), Box<dyn std::error::Error>> {
     // A route's `pool` names a `[pool …]` section.
     let rule = ReferenceRule { from_kind: "route".into(), key: "pool".into(), to_kind: "pool".into() };
 
@@ -53,7 +53,7 @@ async fn watch() -> Result<(), stet::CallError> {
 - Scanning, reading and checking block the thread that awaits. That took about 2 s and 1.5 GB for a million sections (33 MB), so give a large config a thread of its own. Choose a limit whose files fit in memory, since running out ends the watcher, or the process.
 - Choose a quiet interval that's longer than a tick of the disk's clock, which is 2 s on FAT. Two writes of the same size in one tick look like one.
 - Have tools save by writing a new file and renaming it. A file that's left half written for a quiet interval is taken as it is, and a write through a memory mapping may not be seen.
-- Give an absolute path if your server changes its working directory.
+- A relative path is taken from the working directory when the watcher is made, so your server may change directory afterwards. If that directory can't be found, `new` fails with `NoWorkingDirectory`.
 - Only references are checked. A route with no `pool` at all, a misspelled key, or a value that should be a number, is for your server to handle.
 
 ## What's proved
@@ -78,10 +78,11 @@ The proofs take the system's answers as given: the folder's names, each file's m
 
 **What it touches**
 - The watcher lists only the folder that it was given, and looks up and opens only names in that folder. The compiler checks that it never writes.
+- The folder's path never changes. A relative one is joined to the working directory that the system gave when the watcher was made, and making it fails only if the system gave none.
 
 ## What's checked at run time
 - That a link doesn't lead out of the folder, on each lookup and read. Tests try links that do.
-- That the folder's path isn't empty, and that both intervals and the size limit are above zero.
+- That the folder's path isn't empty and has been made absolute, and that both intervals and the size limit are above zero.
 
 ## What's only tested
 - That each kind of edit changes what the system reports about a file. An edit that changes none of it can't be seen.

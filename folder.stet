@@ -48,6 +48,35 @@ fn Stamp.of(file: Metadata) -> Stamp {
   Stamp { size: if kind is :file { size } else { 0 }, modified, changed, device, inode }
 }
 
+// A relative path was given, but the working directory can't be found, as when it has been removed.
+pub data NoWorkingDirectory { reason: FsError }
+
+NoWorkingDirectory is Shown {
+  fn text(self) -> Text { "the working directory can't be found: {@reason}" }
+}
+
+// The path itself isn't resolved, since it may not exist yet, or be a link that's swapped later.
+pub fn make_absolute(path: Str) -> Text fails NoWorkingDirectory {
+  claim never uses files except [io.real_path]
+  claim before io.real_path(resolved) { resolved == working_directory }
+  claim if path.starts_with("/") {
+    succeeds and result == path
+  } else if succeeds {
+    last io.real_path returned directory and result == directory.trim_suffix("/") + "/" + path
+  } else {
+    io.real_path failed
+  }
+
+  if path.starts_with("/") { return path }
+  directory = io.real_path(working_directory) catch e {
+    fail NoWorkingDirectory { reason: e.reason }
+  }
+
+  "{directory.trim_suffix("/")}/{path}"
+}
+
+const working_directory: Path = "."
+
 pub data RealFolder {}
 
 pub RealFolder is ConfigFolder {

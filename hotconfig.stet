@@ -1,7 +1,7 @@
 // Watches a folder of config files, and hands a server each set whose references all resolve.
 
 import system
-import ./folder { ConfigFolder, RealFolder }
+import ./folder { ConfigFolder, NoWorkingDirectory, RealFolder, make_absolute }
 import ./poller { Poller, SizeLimit, Timing }
 import ./snapshot { Snapshot }
 import ./syntax { Section }
@@ -31,11 +31,13 @@ pub unique type Watcher { poller: Poller, rules: List<ReferenceRule>, in_force: 
   }
 
 // The rules say which settings are references. Nothing is read until `next` is called, so the
-// folder needn't exist yet. The files may add up to 8 MiB.
-export fn Watcher.new(folder: Str, rules: [ReferenceRule], timing: Timing) -> Watcher {
+// folder needn't exist yet. A relative path is taken from the working directory as it is now. The
+// files may add up to 8 MiB.
+export fn Watcher.new(folder: Str, rules: [ReferenceRule], timing: Timing) -> Watcher
+    fails NoWorkingDirectory {
   require not folder.is_empty(), "the folder's path is empty"
-  claim result.is_new(rules, timing, 8_388_608)
-  claim result.poller.folder == system.any_path(folder)
+  claim if succeeds { result.is_new(folder, rules, timing, 8_388_608) }
+  claim fails == make_absolute failed
 
   Watcher.with_size_limit(folder, rules, timing, default_size_limit)
 }
@@ -46,16 +48,24 @@ export fn Watcher.with_size_limit(
   rules: [ReferenceRule],
   timing: Timing,
   size_limit: SizeLimit,
-) -> Watcher {
+) -> Watcher fails NoWorkingDirectory {
   require not folder.is_empty(), "the folder's path is empty"
-  claim result.is_new(rules, timing, size_limit)
-  claim result.poller.folder == system.any_path(folder)
+  claim if succeeds { result.is_new(folder, rules, timing, size_limit) }
+  claim fails == make_absolute failed
 
-  Watcher { poller: Poller.new(system.any_path(folder), timing, size_limit), rules }
+  Watcher { poller: Poller.new(system.any_path(make_absolute(folder)), timing, size_limit), rules }
 }
 
-spec fn Watcher.is_new(self, rules: [ReferenceRule], timing: Timing, size_limit: Int) -> Bool {
-  @rules == rules
+spec fn Watcher.is_new(
+  self,
+  folder: Str,
+  rules: [ReferenceRule],
+  timing: Timing,
+  size_limit: Int,
+) -> Bool {
+  last make_absolute(folder) returned path
+    and @poller.folder == system.any_path(path)
+    and @rules == rules
     and @in_force is none
     and @poller.debouncer.quiet_interval == timing.quiet_interval
     and @poller.poll_interval == timing.poll_interval

@@ -128,6 +128,14 @@ test "a watcher can start before its folder is ready" {
   expect watcher.await_for(1m) == "v1: web"
 }
 
+test "only a relative path needs the working directory" {
+  save_pool("web")
+  Disk.real_path.answer_next(:failed(:missing))
+  var watcher = Watcher.new("/here/conf", [], test_timing)
+  expect watch() fails NoWorkingDirectory { reason: :missing }
+  expect watcher.await_for(1m) == "v1: web"
+}
+
 test "one empty file is an empty config" {
   var watcher = watch_good_files()
   io.remove("conf/routes.conf")

@@ -2,8 +2,9 @@
 mod common;
 
 use common::Folder;
+use std::ffi::OsStr;
 use std::future::Future;
-use std::os::unix::fs::symlink;
+use std::os::unix::{ffi::OsStrExt, fs::symlink};
 use std::pin::pin;
 use std::sync::{Mutex, MutexGuard, PoisonError};
 use std::task::{Context, Poll, Waker};
@@ -56,6 +57,10 @@ fn rejected(watcher: &mut Watcher) -> Vec<Problem> {
         Some(Update::Rejected(problems)) => problems,
         other => panic!("expected a rejection, but got {other:?}"),
     }
+}
+
+fn is_refused<F>(made: Result<Watcher, stet::Error<F>>) -> bool {
+    matches!(made, Err(stet::Error::Call(error)) if error.kind == stet::ErrorKind::InvalidArgument)
 }
 
 fn names(config: &Config) -> Vec<&str> {
@@ -241,20 +246,18 @@ fn a_subfolder_is_unreadable_and_adds_nothing_to_the_size() {
 #[test]
 fn a_size_limit_of_zero_or_less_is_refused() {
     for limit in [0, -1, i64::MIN] {
-        let refusal = Watcher::with_size_limit("conf", &[], &timing(), limit).err();
-        assert_eq!(refusal.map(|error| error.kind), Some(stet::ErrorKind::InvalidArgument));
+        assert!(is_refused(Watcher::with_size_limit("conf", &[], &timing(), limit)));
     }
 }
 
 #[test]
 fn bad_arguments_are_refused() {
-    let refusal = |folder, timing| Watcher::new(folder, &[], &timing).err().map(|error| error.kind);
     for (folder, timing) in [
         ("", Timing::default()),
         ("conf", Timing { quiet_interval: stet::Micros(0), ..Timing::default() }),
         ("conf", Timing { poll_interval: stet::Micros(-1), ..Timing::default() }),
     ] {
-        assert_eq!(refusal(folder, timing), Some(stet::ErrorKind::InvalidArgument));
+        assert!(is_refused(Watcher::new(folder, &[], &timing)));
     }
 }
 
@@ -322,4 +325,43 @@ fn a_relative_folder_may_come_later_as_a_link_that_is_swapped() {
         let config = applied(&mut watcher);
         assert_eq!((config.version, names(&config)), (version, vec![release]));
     }
+}
+
+#[test]
+fn a_relative_path_keeps_its_meaning_however_it_is_spelled() {
+    let _turn = own_working_directory();
+    let folder = Folder::new("spellings");
+    folder.save("pools.conf", "[pool web]\n");
+    let not_utf8 = folder.path.join(OsStr::from_bytes(b"caf\xe9"));
+    fs::create_dir_all(not_utf8.join("below")).unwrap();
+    symlink(not_utf8.join("below"), folder.path.join("link")).unwrap();
+    let parent = folder.path.parent().unwrap();
+
+    for (directory, path) in [
+        (&*folder.path, "."),
+        (&*folder.path, "../conf"),
+        (&*folder.path, "link/../.."),
+        (&*not_utf8, ".."),
+        (parent, "./conf/"),
+        (parent, "conf/."),
+        ("/".as_ref(), &folder.path.to_str().unwrap()[1..]),
+    ] {
+        env::set_current_dir(directory).unwrap();
+        let mut watcher = Watcher::new(path, &rules(), &timing()).unwrap();
+        env::set_current_dir(not_utf8.join("below")).unwrap();
+        assert_eq!(names(&applied(&mut watcher)), ["web"], "{path} in {directory:?}");
+    }
+}
+
+#[test]
+fn a_relative_path_is_an_error_if_the_working_directory_is_gone() {
+    let _turn = own_working_directory();
+    let folder = Folder::new("gone");
+    env::set_current_dir(&folder.path).unwrap();
+    fs::remove_dir(&folder.path).unwrap();
+    let Err(stet::Error::Failed(error)) = Watcher::new("conf", &rules(), &timing()) else {
+        panic!("expected a failure")
+    };
+    assert_eq!(error.to_string(), "the working directory can't be found: no such file or folder");
+    assert!(Watcher::new(folder.path.to_str().unwrap(), &rules(), &timing()).is_ok());
 }
