@@ -1,7 +1,9 @@
+import file_details
 import io
 import sim
 import system { FakeDisk }
 import tasks
+import unix { FileInfo, Metadata }
 import ./syntax { Place, Setting }
 
 with Fs, Disk, FileInfo, FileControl = FakeDisk.new()
@@ -176,6 +178,66 @@ test "a tie for the largest goes to the first name, and only config files count"
   io.remove("conf/a.conf")
   for name in ["dump.sql", ".old.conf"] { Fs.write_file("conf/{name}", "x".repeat(1000)) }
   expect watcher.await_for(1m) == "v1: api"
+}
+
+// A mount on which one file has another inode when it's open than its name has.
+type OddMount { inode: Int }
+
+OddMount is FileInfo {
+  forward stat,
+    id_of,
+    open_parent,
+    read_folder,
+    read_names,
+    read_link_in,
+    disk_space,
+    get_attribute,
+    read_attributes,
+    check_access,
+    has_writer_in,
+    real_path_of,
+    take_cause,
+    forget_causes,
+    are_new_files_private
+
+  fn stat_of(self, file: system.OpenFile) -> FileInfo.stat_of {
+    answer = FileInfo.stat_of(file)
+    if answer is :ok(found) and found.inode == @inode { return :ok(Metadata { ..found, inode: 0 }) }
+    answer
+  }
+}
+
+// Saves valid files, and returns a mount on which every read of pools.conf seems to meet a change.
+fn save_on_odd_mount() -> OddMount {
+  sim.set_max_delay(0s)
+  save_pool("web")
+  save_route("web")
+  file = file_details.metadata("conf/pools.conf", follow: true) else panic("it was just saved")
+  OddMount { inode: file.inode }
+}
+
+test "a file that seems to change during every read is reported once, after the third" {
+  mount = save_on_odd_mount()
+  var watcher = watch()
+
+  // The reads come at 1s, 2.1s and 3.2s.
+  with FileInfo = mount {
+    expect watcher.await_for(3150ms) == "nothing"
+    expect watcher.await_for(100ms)
+      == "pools.conf can't be read: it seems to change during every read; "
+        + `routes.conf:2: pool "web" isn't defined`
+    expect watcher.await_for(1m) == "nothing"
+  }
+
+  expect watcher.await_for(2s) == "v1: web shop"
+}
+
+test "two reads that seem to meet a change aren't reported" {
+  mount = save_on_odd_mount()
+  var watcher = watch()
+  with FileInfo = mount { expect watcher.await_for(3150ms) == "nothing" }
+  expect Disk.open.calls.size == 2
+  expect watcher.await_for(100ms) == "v1: web shop"
 }
 
 type FileName = a | b | c
