@@ -9,6 +9,8 @@ pub shared type FakeFolder {
   pub reads: List<MonotonicTime> = [],
   // If this is set, every read fails with it.
   pub read_error: FsError? = none,
+  // Every read of one of these files fails, though no scan shows anything wrong.
+  pub file_errors: Map<Text, FsError> = Map(),
   // The file to save as the next read begins.
   pub save_during_read: (Text, Text)? = none,
 }
@@ -33,6 +35,7 @@ pub FakeFolder is ConfigFolder {
     @reads.push(Clock.monotonic())
     if @save_during_read.take() is some((saved, text)) { @save(saved, text) }
     if @read_error is some(reason) { return :failed(reason) }
+    if @file_errors.get(name) is some(reason) { return :failed(reason) }
     file = @files.get(name) else return :failed(:missing)
     if file.stamp() != stamp { return :failed(:changed) }
     :ok(copy file.text.bytes)

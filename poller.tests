@@ -358,3 +358,64 @@ test "whenever the saves come, each snapshot is a newer state that lasted a quie
 
   expect newest == periods.size - 1
 }
+
+type Answer = works | changed | missing | denied
+type Event = nothing | save | file_comes_and_goes
+
+// Something that happens in the folder, and then what the next few readings find in each file.
+data Round { event: Event, a: Answer, b: Answer, readings: Readings }
+type Readings = Int where 1 <= it <= 4
+type Rounds = List<Round> where it.size <= 8
+
+// Polls until the files have been read once, and returns the failures, if the server is told of
+// that reading. It gives up if none has begun after a quiet interval and a few polls.
+fn Poller.await_reading(edit self) -> List<Unreadable>? {
+  reads = ConfigFolder.reads.size
+  deadline = Clock.monotonic() + 1300ms
+  while ConfigFolder.reads.size == reads and Clock.monotonic() < deadline {
+    snapshot = tasks.limit_waits(130ms, () => @next()) catch NoAnswer {} { continue }
+    return snapshot.unreadable
+  }
+
+  none
+}
+
+test "however the reads fail, the server hears by the third, and once" (rounds: Rounds) {
+  var poller = start(), in_a_row = 0, heard: List<Unreadable>? = none
+  for round in rounds {
+    match round.event {
+      :nothing => {}
+      :save => {
+        ConfigFolder.save("a.conf", "a2")
+        (in_a_row, heard) = (0, none)
+      }
+      :file_comes_and_goes => {
+        ConfigFolder.save("c.conf", "c1")
+        expect poller.is_silent_for(250ms)
+        _ = ConfigFolder.files.swap_remove("c.conf")
+        in_a_row = 0
+      }
+    }
+
+    ConfigFolder.file_errors = Map()
+    var failures = List<Unreadable>()
+    for (file, answer) in [("a.conf", round.a), ("b.conf", round.b)] {
+      reason = FsError.from_name(answer.name) else continue
+      ConfigFolder.file_errors[file] = reason
+
+      // A file that's listed but can't be found seems to have changed.
+      failures.push(Unreadable { file, reason: if reason is :missing { :changed } else { reason } })
+    }
+
+    for _ in 0..round.readings {
+      in_a_row = if failures.any(failure => failure.reason is :changed) { in_a_row + 1 } else { 0 }
+      has_all_files = heard is some([])
+      if has_all_files or heard == failures or in_a_row is 1 | 2 {
+        expect poller.await_reading() is none
+      } else {
+        expect poller.await_reading() == failures
+        heard = failures
+      }
+    }
+  }
+}
