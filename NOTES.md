@@ -9,7 +9,6 @@
 - **Should files be read again now and then, even if their stamps haven't changed?** Taken as no, since SPEC.md says to poll sizes and timestamps. So a write through a memory mapping can be missed until the next edit.
 - **Should a file have to say that it's complete?** Taken as no. If a writer stalls for a whole quiet interval, or dies, the part that it wrote is applied if its references resolve, even if it's empty. An end marker would catch that.
 - **Should an unknown kind or key be rejected?** Taken as no, since the server only lists the keys that are references. So `Pool = api` or `pol = api` is applied, and isn't checked.
-- **Should a file that changes during every read be reported?** Taken as no: the wait just starts again. So on a file system that gives an open file a different stamp from its name, or a size larger than its contents, the server would never hear anything.
 
 ## Rules that must always hold
 1. My server never gets a config that refers to a name that isn't defined in that same config.
@@ -17,7 +16,7 @@
 3. My files aren't read until they've been left alone for a full quiet interval.
 4. If I save while the files are being read, what was read is thrown away and the wait starts again.
 5. Version numbers only go up, and my server never gets a config that's older than one it has seen.
-6. Once I stop editing, my server hears of the result, once.
+6. Once I stop editing, my server hears of the result, once, even if that's only that a file can't be read.
 7. The watcher reads only the config folder, and writes nothing.
 8. However large my files are, or grow while they're being read, one reading never takes in more bytes than the limit, and no set over the limit is applied.
 9. The watcher keeps to the folder that I named, wherever my server goes afterwards.
@@ -33,5 +32,6 @@
 - Every change that settles on valid files gets a new version, even a `touch`, a `chmod` or a return to earlier contents. A rejected set uses up no version.
 - A server that's slow to call `next` gets the newest files, and skips those in between.
 - A missing folder is a rejection, and the watcher carries on. A failed read is tried again after each quiet interval, and is reported again only if the files or the failures have changed.
+- The first two readings in a row that seem to meet a change are thrown away. From the third on, each file that still seems to change is unreadable, and its reason says so. The count is for the whole set, and starts again at any change that a scan sees, or after a reading that meets none. A listed file that's missing when it's read counts as changing.
 - A link is followed if it stays inside the folder, and is otherwise an unreadable file, even if it leaves by `..` and comes back. The folder itself may be a link, and pointing that at another release is a change.
 - A relative path is joined to the working directory's path when the watcher is made, which fails if that directory can't be found. From then on it's like an absolute path: the server has to be allowed to search the directories above, and if one is renamed, the watcher keeps to the old name.

@@ -72,7 +72,8 @@ The proofs take the system's answers as given: the folder's names, each file's m
 - A scan lists every config file, with the size, times, device and inode that the system gave for it. Anything but a regular file has size 0.
 - One reading asks the system for no more bytes than the limit, even if the files have grown since the scan.
 - Files are read only after a run of scans that all saw the same, with a full quiet interval by the clock between the end of the first and the start of the last.
-- What was read is used only if no read reported a change, and the next scan saw the same as the one before. Otherwise the wait starts again.
+- What was read is used only if the next scan saw the same as the one before. Otherwise the wait starts again.
+- A reading in which a read reported a change is never applied. The first two in a row start the wait again. In any later one, each such file is unreadable, until a scan sees a change or a reading meets none.
 - A poll that finds the folder quiet reads it, unless that state has already been reported. A failed read is tried again after another wait.
 - Once the next scan confirms what was read, the server gets it, unless its last update was for the same files with the same failures. These last two are proved of each poll, and don't say that another poll will come.
 
@@ -88,6 +89,7 @@ The proofs take the system's answers as given: the folder's names, each file's m
 - That each kind of edit changes what the system reports about a file. An edit that changes none of it can't be seen.
 - That `next` keeps polling at the poll interval until it has an update or is canceled, and that dropping it loses nothing and causes no extra scans.
 - So, over many calls, that a newer version never has older contents, and that the last edit always arrives, once. Those are tried against a plain model, with saves and cancels at generated times, with simulated disk faults, and from Rust with a second thread editing real files.
+- That a file which seems to change during every read is reported after the third, once. That's tried against a plain model, and on an imitation of such a mount, but not on a real one.
 - The order and wording of a rejection's problems, and that none is repeated.
 - That no invisible character or odd line end hides a broken reference.
 - That a pipe with a config file's name doesn't hang the watcher, and that Rust gets the values that the library returned.

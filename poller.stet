@@ -1,5 +1,6 @@
 // Polls the folder, and reads it each time that it has changed and gone quiet.
 
+import system { FsError }
 import tasks
 import ./debounce { Debouncer, Interval, Scan }
 import ./folder { ConfigFolder, Entry, FileState, Listing }
@@ -15,6 +16,10 @@ pub data Timing {
 // The most bytes that the config files may add up to.
 pub type SizeLimit = Int where it > 0, "has to be more than zero"
 
+// How many readings in a row are thrown away for a change that no scan sees. On some mounts every
+// read seems to meet one, and the server has to be told.
+const max_discarded = 2
+
 // All progress is kept here and not in a call, so a canceled call loses none of it.
 pub type Poller {
   pub readonly folder: Path,
@@ -24,6 +29,7 @@ pub type Poller {
   last_scan_ended: MonotonicTime? = none,
   unconfirmed: Reading? = none,
   reported: Report? = none,
+  streak: Streak? = none,
 }
   // A relative path would lead somewhere else each time that the server changed directory.
   where folder.display().starts_with("/"), "the folder's path has to be absolute"
@@ -42,8 +48,11 @@ data Reading { listing: Listing, snapshot: Snapshot }
 // Enough about the last snapshot to tell whether another would be news.
 data Report { listing: Listing, unreadable: List<Unreadable> }
 
+// A run of readings that all seemed to meet a change, though every scan saw this listing.
+data Streak { listing: Listing, discarded: Int }
+
 pub fn Poller.new(folder: Path, timing: Timing, size_limit: SizeLimit) -> Poller {
-  claim result.unconfirmed is none and result.reported is none
+  claim result.unconfirmed is none and result.reported is none and result.streak is none
 
   Poller {
     folder,
@@ -127,16 +136,30 @@ fn Poller.poll(edit self) -> Snapshot? fails NoAnswer {
   claim before ConfigFolder.scan(_) { Clock.monotonic.calls.size == 1 }
 
   claim before ConfigFolder.read(_, _, _) { last Debouncer.observe returned true }
-  claim before read_all(_, listing, size_limit) {
+  claim before read_all(_, listing, size_limit, _) {
     last ConfigFolder.scan returned :ok(seen) and listing == seen and size_limit == old @size_limit
   }
 
-  // A read that sees a change starts the wait again.
-  claim if ConfigFolder.read returned :failed(:changed | :missing) {
-    @unconfirmed is none and @debouncer.history.is_empty()
+  // The first two readings in a row that meet a change start the wait again, and no others do.
+  claim if ConfigFolder.read returned :failed(:changed | :missing)
+      and still_counted(old @streak) < 2 {
+    @unconfirmed is none
+      and @debouncer.history.is_empty()
+      and @discarded() == still_counted(old @streak) + 1
+  } else if read_all called {
+    @unconfirmed is some(reading)
+      and @discarded() == if reading.snapshot.met_change() { still_counted(old @streak) } else { 0 }
+  } else {
+    @discarded() == still_counted(old @streak)
   }
 
-  // Any other is held until the next scan, and is thrown away if that sees a change.
+  // The count is for the listing that the latest scan saw.
+  claim if @streak is some(streak) {
+    not saw_other_than(streak.listing)
+      and (ConfigFolder.scan returned :ok(_) or @streak == old @streak)
+  }
+
+  // A reading that's kept is held until the next scan, and is thrown away if that sees a change.
   claim if @unconfirmed is some(reading) {
     (old @unconfirmed == reading
         or (last read_all returned some(read) and read == reading.snapshot))
@@ -184,8 +207,8 @@ fn Poller.poll(edit self) -> Snapshot? fails NoAnswer {
     @unconfirmed is some(reading) and reading.snapshot == snapshot
   }
 
-  // Files that have been given out in full aren't read again until they change.
-  claim before read_all(_, listing, _) {
+  // Files that were given out in full, or were too large, aren't read again until they change.
+  claim before read_all(_, listing, _, _) {
     not (old @reported is some(report)
       and report.listing == listing
       and report.unreadable.is_empty())
@@ -204,6 +227,7 @@ fn Poller.poll(edit self) -> Snapshot? fails NoAnswer {
   @last_scan_ended = latest.ended
   is_quiet = @debouncer.observe(latest)
   if @unconfirmed is some(reading) and reading.listing != latest.listing { @unconfirmed = none }
+  if @streak is some(streak) and streak.listing != latest.listing { @streak = none }
 
   // Nobody receives the result of a canceled call, so it mustn't give out a snapshot.
   if tasks.is_canceled() { fail NoAnswer {} }
@@ -211,13 +235,31 @@ fn Poller.poll(edit self) -> Snapshot? fails NoAnswer {
   if @unconfirmed.take() is some(reading) { return @report(reading) }
 
   if is_quiet and not @has_read_in_full(latest.listing) {
-    match read_all(@folder, latest.listing, @size_limit) {
-      some(snapshot) => @unconfirmed = Reading { listing: latest.listing, snapshot }
-      none => @debouncer.restart()
+    may_discard = @discarded() < max_discarded
+    match read_all(@folder, latest.listing, @size_limit, may_discard) {
+      some(snapshot) => {
+        if not snapshot.met_change() { @streak = none }
+        @unconfirmed = Reading { listing: latest.listing, snapshot }
+      }
+      none => {
+        @streak = Streak { listing: latest.listing, discarded: @discarded() + 1 }
+        @debouncer.restart()
+      }
     }
   }
 
   none
+}
+
+fn Poller.discarded(self) -> Int { @streak?.discarded else 0 }
+
+// Any change that a scan sees starts the count again.
+spec fn still_counted(streak: Streak?) -> Int {
+  if streak is some(earlier) and not saw_other_than(earlier.listing) {
+    earlier.discarded
+  } else {
+    0
+  }
 }
 
 spec fn saw_other_than(listing: Listing) -> Bool {
@@ -257,9 +299,11 @@ fn scan(folder: Path) -> Scan fails NoAnswer {
   Scan { listing, started, ended: Clock.monotonic() }
 }
 
-// Returns none if a read shows that a file has changed since it was listed.
-fn read_all(folder: Path, listing: Listing, size_limit: SizeLimit) -> Snapshot? {
-  claim (result is none) == ConfigFolder.read returned :failed(:changed | :missing)
+// If a read shows that a file has changed since it was listed, this returns none if it may, and
+// otherwise counts that file as unreadable.
+fn read_all(folder: Path, listing: Listing, size_limit: SizeLimit, may_discard: Bool) -> Snapshot? {
+  claim (result is none)
+    == (may_discard and ConfigFolder.read returned :failed(:changed | :missing))
   claim if result is some(snapshot) { accounts_for(snapshot, listing) }
   claim bytes_asked_for(ConfigFolder.read.calls) <= size_limit
   claim if result is some(snapshot) { snapshot.bytes_held() <= size_limit }
@@ -282,7 +326,9 @@ fn read_all(folder: Path, listing: Listing, size_limit: SizeLimit) -> Snapshot? 
   claim if result is some(snapshot) {
     snapshot.files == files_read(ConfigFolder.read.calls)
       and every ConfigFolder.read(_, name, _) returned answer {
-        if answer is :failed(reason) { snapshot.unreadable.has(Unreadable { file: name, reason }) }
+        if answer is :failed(reason) {
+          snapshot.unreadable.has(Unreadable { file: name, reason: reported_as(reason) })
+        }
       }
   }
 
@@ -300,7 +346,9 @@ fn read_all(folder: Path, listing: Listing, size_limit: SizeLimit) -> Snapshot? 
     every failure in snapshot.unreadable {
       failure.file is some(name)
         and (listed.has(Entry { name, state: :unreadable(failure.reason) })
-          or ConfigFolder.read(name: name) returned :failed(failure.reason))
+          or any ConfigFolder.read(_, asked, _) returned :failed(reason) {
+            asked == name and failure.reason == reported_as(reason)
+          })
     }
   }
 
@@ -327,12 +375,20 @@ fn read_all(folder: Path, listing: Listing, size_limit: SizeLimit) -> Snapshot? 
 
     match ConfigFolder.read(folder, name, stamp) {
       :ok(contents) => snapshot.files.push(File { name, contents })
-      :failed(:changed | :missing) => return none
+      :failed(:changed | :missing) => {
+        if may_discard { return none }
+        snapshot.unreadable.push(Unreadable { file: name, reason: :changed })
+      }
       :failed(reason) => snapshot.unreadable.push(Unreadable { file: name, reason })
     }
   }
 
   snapshot
+}
+
+// A file that a scan lists, and that's missing only when it's read, seems to have changed.
+spec fn reported_as(reason: FsError) -> FsError {
+  if reason is :missing { :changed } else { reason }
 }
 
 fn check_size(entries: [Entry], limit: SizeLimit) -> TooLarge? {

@@ -121,6 +121,17 @@ test "a change that only the read saw starts the wait again too" {
   expect snapshot.texts() == ["a1", "b1"] and waited == 2100ms
 }
 
+test "a save during the third read isn't reported, and starts the count again" {
+  var poller = start()
+  ConfigFolder.read_error = :changed
+  expect poller.is_silent_for(3150ms)
+
+  // The third reading is at 3.2s, and the next three are at 4.2s, 5.3s and 6.4s.
+  ConfigFolder.save_during_read = ("a.conf", "a2")
+  (snapshot, waited) = poller.timed_next()
+  expect snapshot.reasons() == [:changed, :changed] and waited == 3250ms
+}
+
 // The link leads to the blue release during every scan, and to the green one just after one of
 // them.
 type RolledBack { link: Path, after_scan: Int, scans: Int = 0 }
@@ -204,7 +215,7 @@ test "every file is in the snapshot as it is, whatever it holds" {
 test "a file that can't be looked up isn't read" {
   var poller = start()
   listing: Listing = :listed([Entry { name: "a.conf", state: :unreadable(:denied) }])
-  expect read_all(poller.folder, listing, poller.size_limit)
+  expect read_all(poller.folder, listing, poller.size_limit, may_discard: true)
     == Snapshot { unreadable: [Unreadable { file: "a.conf", reason: :denied }] }
   expect ConfigFolder.reads.is_empty()
 }
@@ -232,7 +243,7 @@ test "the total is exact even if it doesn't fit in an Int, and no other fault is
 
   limit = each(1, Int.max_value())
   too_large = TooLarge { total: 18_446_744_073_709_551_614, limit, largest: "b.conf" }
-  expect read_all("conf", listing, limit) == Snapshot { too_large }
+  expect read_all("conf", listing, limit, may_discard: true) == Snapshot { too_large }
 }
 
 test "a folder that goes missing is reported, and is read again when it's back" {

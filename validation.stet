@@ -29,6 +29,8 @@ Problem is Shown {
       :duplicate(again) =>
         "{again.place}: {again.kind} \"{again.name}\" is already defined at {again.first}"
       :bad_line(bad) => "{bad.place}: {bad.fault}"
+      :unreadable(Unreadable { file: some(file), reason: :changed }) =>
+        "{file} can't be read: it seems to change during every read"
       :unreadable(failure) => "{failure.file else "the folder"} can't be read: {failure.reason}"
       :no_files => "the folder has no .conf files"
       :too_large(TooLarge { total, limit, largest }) =>
