@@ -1,15 +1,5 @@
 # Notes
 
-## Open questions
-- **What does a config file look like?** SPEC.md gives no format. The library reads sections such as `[pool web]` with `key = value` lines, and the server says which keys hold the names of other sections.
-- **Does "every file" include an editor's swap and backup files?** Taken as no. The set is the files directly in the folder whose names end in `.conf` and don't begin with a dot. No other file is read, or restarts the wait.
-- **Is a folder with no config files a valid set?** It has no broken references, but it's more likely a deploy that's half done, so it's rejected. To apply an empty config, leave one empty `.conf` file.
-- **Do version numbers outlive the process?** Taken as no, since the library writes nothing. Each watcher counts from 1.
-- **Is a file that's added and removed again, before the folder goes quiet, a change?** Taken as no. It restarts the wait, but the other files are untouched, so the server hears nothing.
-- **Should files be read again now and then, even if their stamps haven't changed?** Taken as no, since SPEC.md says to poll sizes and timestamps. So a write through a memory mapping can be missed until the next edit.
-- **Should a file have to say that it's complete?** Taken as no. If a writer stalls for a whole quiet interval, or dies, the part that it wrote is applied if its references resolve, even if it's empty. An end marker would catch that.
-- **Should an unknown kind or key be rejected?** Taken as no, since the server only lists the keys that are references. So `Pool = api` or `pol = api` is applied, and isn't checked.
-
 ## Rules that must always hold
 1. My server never gets a config that refers to a name that isn't defined in that same config.
 2. When my files are rejected, I'm told the file and line of every broken reference, and the last good config stays in force. The one exception to listing them is a set that's over the size limit.
@@ -22,6 +12,9 @@
 9. The watcher keeps to the folder that I named, wherever my server goes afterwards.
 
 ## Other rules
+- The set is the files directly in the folder whose names end in `.conf` and don't begin with a dot. No other file is read, counts toward the size, or restarts the wait.
+- A file has sections such as `[pool web]`, with `key = value` lines. The server says which keys hold the names of other sections.
+- A folder with no config files is rejected, since it's likely a deploy that's half done. To apply an empty config, leave one empty `.conf` file.
 - A set is also rejected for a line that can't be parsed, a kind and name that are defined twice, or a `.conf` file that can't be read. A folder or a pipe with such a name counts as one of those. The problems come in order of file and line.
 - A set is too large if the sizes of its config files add up to more than the limit, which has to be above zero. Once it has gone quiet, it's rejected unread, with one problem: the total, the limit and the largest file, the first by name in a tie. Like any rejection, that's reported once for each change.
 - A link counts for the size of its file, even if that file is counted under another name too. A subfolder, a pipe or a file that can't be looked up counts for nothing.
@@ -29,9 +22,16 @@
 - Kinds, names and keys are single words, and case matters. A value is the rest of its line, trimmed, with no quoting. To refer to several sections, repeat the key.
 - A kind or a key can't have a character that doesn't show, such as a no-break or zero-width space. Only ASCII spaces and tabs indent a line or separate its words.
 - Files are UTF-8, and may have CR LF line ends and a byte order mark. A CR in the middle of a line, even of a comment, makes it a bad line.
+- Each watcher counts its versions from 1, so they don't outlive the process.
 - Every change that settles on valid files gets a new version, even a `touch`, a `chmod` or a return to earlier contents. A rejected set uses up no version.
+- A file that's added and removed again before the folder goes quiet restarts the wait, but isn't a change, so the server hears nothing.
 - A server that's slow to call `next` gets the newest files, and skips those in between.
 - A missing folder is a rejection, and the watcher carries on. A failed read is tried again after each quiet interval, and is reported again only if the files or the failures have changed.
 - The first two readings in a row that seem to meet a change are thrown away. From the third on, each file that still seems to change is unreadable, and its reason says so. The count is for the whole set, and starts again at any change that a scan sees, or after a reading that meets none. A listed file that's missing when it's read counts as changing.
 - A link is followed if it stays inside the folder, and is otherwise an unreadable file, even if it leaves by `..` and comes back. The folder itself may be a link, and pointing that at another release is a change.
 - A relative path is joined to the working directory's path when the watcher is made, which fails if that directory can't be found. From then on it's like an absolute path: the server has to be allowed to search the directories above, and if one is renamed, the watcher keeps to the old name.
+
+## Known limits
+- Files that were read aren't read again while their stamps are unchanged. So a write through a memory mapping can be missed until the next edit.
+- A file has no end marker. If a writer stalls for a whole quiet interval, or dies, the part that it wrote is applied if its references resolve, even if it's empty.
+- Kinds and keys aren't checked, since the server only lists the keys that are references. So `Pool = api` or `pol = api` is applied as it is.
