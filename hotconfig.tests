@@ -1,7 +1,7 @@
 import file_details
 import io
 import sim
-import system { FakeDisk }
+import system { FakeDisk, FsError }
 import tasks
 import unix { FileInfo, Metadata }
 import ./syntax { Place, Setting }
@@ -136,6 +136,11 @@ test "only a relative path needs the working directory" {
   var watcher = Watcher.new("/here/conf", [], test_timing)
   expect watch() fails NoWorkingDirectory { reason: :missing }
   expect watcher.await_for(1m) == "v1: web"
+}
+
+test "a path that no folder can have is an ordinary rejection" {
+  var watcher = Watcher.new(each("\0", "/here/conf\0"), [], test_timing)
+  expect watcher.await_for(1m) == "the folder can't be read: {FsError.invalid}"
 }
 
 test "one empty file is an empty config" {

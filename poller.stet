@@ -31,8 +31,9 @@ pub type Poller {
   reported: Report? = none,
   streak: Streak? = none,
 }
-  // A relative path would lead somewhere else each time that the server changed directory.
-  where folder.display().starts_with("/"), "the folder's path has to be absolute"
+  // A relative path would lead somewhere else each time that the server changed directory. An
+  // invalid one leads nowhere.
+  where not folder.is_valid() or folder.display().starts_with("/"), "the path has to be absolute"
   claim if @unconfirmed is some(reading) { accounts_for(reading.snapshot, reading.listing) }
   claim if @unconfirmed is some(reading) { reading.snapshot.bytes_held() <= @size_limit }
   claim every method {
