@@ -50,7 +50,7 @@ async fn watch() -> Result<(), Box<dyn std::error::Error>> {
 
 - `next` runs on any executor, and polls only while it's awaited. It's safe to drop, as in a `select!`, since the next call carries on from there. `current` returns the config that's in force.
 - The files may add up to 8 MiB. A larger set is rejected without being read. For another limit, pass it in bytes to `Watcher::with_size_limit`, after the same arguments.
-- Scanning, reading and checking block the thread that awaits. That took about 2 s and 1.5 GB for a million sections (33 MB), so give a large config a thread of its own. Choose a limit whose files fit in memory, since running out ends the watcher, or the process.
+- Scanning, reading and checking block the thread that awaits. At 8 MiB, that took about 0.5 s and 330 MB for valid files, and 1.7 s and 1.3 GB for nothing but bad lines, so give a large config a thread of its own. Choose a limit whose files fit in memory, since running out ends the watcher, or the process.
 - Choose a quiet interval that's longer than a tick of the disk's clock, which is 2 s on FAT. Two writes of the same size in one tick look like one.
 - Have tools save by writing a new file and renaming it. A file that's left half written for a quiet interval is taken as it is, and a write through a memory mapping may not be seen.
 - A relative path is taken from the working directory when the watcher is made, so your server may change directory afterwards. If that directory can't be found, `new` fails with `NoWorkingDirectory`.
@@ -64,7 +64,7 @@ The proofs take the system's answers as given: the folder's names, each file's m
 - It has just the sections and settings that are written in the files that were read, in order, each with its file and line. grammar.stet says what a line means, and shares no code with the parser.
 - Those are all the config files that the scan listed, even empty ones, each with the bytes that a read of its whole size gave. If one can't be read, the set is rejected.
 - Once it had been read, each was still the very file that the scan saw, with the same size and times. So a link that's swapped and swapped back can't slip in another file.
-- A rejection lists every broken reference, duplicate section and bad line, with its file and line, and every unreadable file, with its reason. It lists nothing else, unless the folder is unreadable or has no config files. A set with none of those faults is applied, if it's within the size limit.
+- If a set is within the size limit, a rejection lists every broken reference, duplicate section and bad line, with its file and line, and every unreadable file, with its reason. It lists nothing else, unless the folder is unreadable or has no config files. A set with none of those faults is applied.
 - A set is rejected unread if its listed sizes add up to more than the limit, and only then. That rejection gives nothing but the total, the limit and the first of the largest files. No applied set is over the limit.
 - Each applied config's version is one more than the last, and `current` returns that config until the next is applied. A rejected set or a canceled call leaves it in force.
 
@@ -74,7 +74,7 @@ The proofs take the system's answers as given: the folder's names, each file's m
 - Files are read only after a run of scans that all saw the same, with a full quiet interval by the clock between the end of the first and the start of the last.
 - What was read is used only if the next scan saw the same as the one before. Otherwise the wait starts again.
 - A reading in which a read reported a change is never applied. The first two in a row start the wait again. In any later one, each such file is unreadable, until a scan sees a change or a reading meets none.
-- A poll that finds the folder quiet reads it, unless that state has already been reported. A failed read is tried again after another wait.
+- A poll that finds the folder quiet reads it, unless it's too large or that state has already been reported. A failed read is tried again after another wait.
 - Once the next scan confirms what was read, the server gets it, unless its last update was for the same files with the same failures. These last two are proved of each poll, and don't say that another poll will come.
 
 **What it touches**
