@@ -65,7 +65,7 @@ The proofs take the system's answers as given: the folder's names, each file's m
 - Those are all the config files that the scan listed, even empty ones, each with the bytes that a read of its whole size gave. If one can't be read, the set is rejected.
 - Once it had been read, each was still the very file that the scan saw, with the same size and times. So a link that's swapped and swapped back can't slip in another file.
 - If a set is within the size limit, a rejection lists every broken reference, duplicate section and bad line, with its file and line, and every unreadable file, with its reason. It lists nothing else, unless the folder is unreadable or has no config files. A set with none of those faults is applied.
-- A set is rejected unread if its listed sizes add up to more than the limit, and only then. That rejection gives nothing but the total, the limit and the first of the largest files. No applied set is over the limit.
+- A set is called too large if its listed sizes add up to more than the limit, and only then. It isn't read, and its rejection gives nothing but the total, the limit and the first of the largest files. No applied set is over the limit.
 - Each applied config's version is one more than the last, and `current` returns that config until the next is applied. A rejected set or a canceled call leaves it in force.
 
 **When files are read**
