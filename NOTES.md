@@ -10,11 +10,14 @@
 7. The watcher reads only the config folder, and writes nothing.
 8. However large my files are, or grow while they're being read, one reading never takes in more bytes than the limit, and no set over the limit is applied.
 9. The watcher keeps to the folder that I named, wherever my server goes afterwards.
+10. My server never gets a config that breaks its declarations.
+11. Files that would be valid with no declarations, and that fit mine, are never turned away.
+12. Once my files have been read, a rejection lists every breach of my declarations and every broken reference, each once.
 
 ## Other rules
 - The set is the files directly in the folder whose names end in `.conf` and don't begin with a dot. No other file is read, counts toward the size, or restarts the wait.
 - A file has sections such as `[pool web]`, with `key = value` lines. The server says which keys hold the names of other sections.
-- A folder with no config files is rejected, since it's likely a deploy that's half done. To apply an empty config, leave one empty `.conf` file.
+- A folder with no config files is rejected, since it's likely a deploy that's half done. To apply an empty config, leave one empty `.conf` file, which works unless a kind is required.
 - A set is also rejected for a line that can't be parsed, a kind and name that are defined twice, or a `.conf` file that can't be read. A folder or a pipe with such a name counts as one of those. The problems come in order of file and line.
 - A set is too large if the sizes of its config files add up to more than the limit, which has to be above zero. Once it has gone quiet, it's rejected unread, with one problem: the total, the limit and the largest file, the first by name in a tie. Like any rejection, that's reported once for each change.
 - A link counts for the size of its file, even if that file is counted under another name too. A subfolder, a pipe or a file that can't be looked up counts for nothing.
@@ -31,7 +34,27 @@
 - A link is followed if it stays inside the folder, and is otherwise an unreadable file, even if it leaves by `..` and comes back. The folder itself may be a link, and pointing that at another release is a change.
 - A relative path is joined to the working directory's path when the watcher is made, which fails if that directory can't be found. From then on it's like an absolute path: the server has to be allowed to search the directories above, and if one is renamed, the watcher keeps to the old name.
 
+## Declarations
+- A server may declare its kinds when it makes a watcher. A kind is required or optional, and lists its keys. A key is required or optional, may repeat or may not, and takes any text that isn't empty, one of a list of words, or a whole number between two 64-bit bounds, both included.
+- Case matters in a word. A number is `0`, or ASCII digits with no leading zero after an optional `-`.
+- Making the watcher fails if there are no kinds, a kind is declared twice, a key is declared twice in one kind, a list of words is empty, a lower bound is above its upper, or a reference rule names a kind or key that isn't declared. The reason names one culprit, even if there are several.
+- Six breaches reject a set:
+  1. A missing kind: the set has no section of a required kind. It has no file or line.
+  2. An unknown kind, at the header. That section's settings aren't checked.
+  3. A missing key, at the header, once for each required key that the section lacks.
+  4. An unknown key, at each such setting. It's never also called repeated.
+  5. A repeated key, at each setting after the first, with the first's line, unless the key may repeat.
+  6. A bad value, at the setting, even a repeated one, with the value and what's allowed. The key still counts as present.
+- Missing kinds come first, in the order declared, and the rest go by file and line. On one line, breaches follow any other problem, as numbered above, with missing keys in the order declared.
+- A reference is checked even if its setting is repeated or has a bad value.
+- A section with problems still defines its name, and counts for its kind. Sections that duplicate each other are each checked alone.
+- A bad line, a bad header or an unreadable file supplies no key and no section, so required kinds are missing even if no file can be read. Settings below a bad header aren't checked.
+- If the set is too large, or the folder is unreadable or has no config files, that's the only problem.
+- Each problem prints as one line, so a line end in a declared name or word prints as `\n` or `\r`.
+- Checking takes time roughly in proportion to the size of the files, even if one section has 200,000 settings.
+
 ## Known limits
 - Files that were read aren't read again while their stamps are unchanged. So a write through a memory mapping can be missed until the next edit.
 - A file has no end marker. If a writer stalls for a whole quiet interval, or dies, the part that it wrote is applied if its references resolve, even if it's empty.
-- Kinds and keys aren't checked, since the server only lists the keys that are references. So `Pool = api` or `pol = api` is applied as it is.
+- A watcher with no declarations checks only references, so it applies `Pool = api` or `pol = api` as it is.
+- A declared kind, key or word that no file could hold, such as a key with a space in it, isn't refused. It never matches, so if it's required, it's reported as missing.
