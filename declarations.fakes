@@ -1,0 +1,36 @@
+// The declarations of a small router, which several modules' tests share.
+
+pub const router_rules: List<ReferenceRule> = [
+  ReferenceRule { from_kind: "route", key: "pool", to_kind: "pool" },
+  ReferenceRule { from_kind: "route", key: "tier", to_kind: "tier" },
+]
+
+pub fn router_kinds(
+  rate: Allowed = :number(1, 10_000),
+  balance: Allowed = :words(["round_robin", "least_busy"]),
+) -> List<DeclaredKind> {
+  [
+    DeclaredKind {
+      name: "route",
+      is_required: true,
+      keys: [required_key("prefix"), required_key("pool"), optional_key("tier")],
+    },
+    DeclaredKind {
+      name: "pool",
+      is_required: false,
+      keys: [
+        DeclaredKey { ..required_key("server"), may_repeat: true },
+        optional_key("balance", balance),
+      ],
+    },
+    DeclaredKind { name: "tier", is_required: false, keys: [required_key("rate", rate)] },
+  ]
+}
+
+pub fn required_key(name: Str, allowed: Allowed = :text) -> DeclaredKey {
+  DeclaredKey { name, is_required: true, may_repeat: false, allowed }
+}
+
+pub fn optional_key(name: Str, allowed: Allowed = :text) -> DeclaredKey {
+  DeclaredKey { name, is_required: false, may_repeat: false, allowed }
+}

@@ -1,0 +1,49 @@
+fn verdict(kinds: [DeclaredKind], rules: [ReferenceRule] = router_rules) -> Text {
+  check_declarations(kinds, rules) catch e { return "{e}" }
+  "accepted"
+}
+
+fn verdict_with_rule(from_kind: Str, key: Str, to_kind: Str) -> Text {
+  verdict(router_kinds(), router_rules + [ReferenceRule { from_kind, key, to_kind }])
+}
+
+test "there has to be a kind, though it needs no keys" {
+  expect verdict([], []) == "no kinds are declared"
+  expect verdict([DeclaredKind { name: "flag", is_required: true, keys: [] }], []) == "accepted"
+}
+
+test "a kind can't be declared twice" {
+  again = DeclaredKind { name: "pool", is_required: false, keys: [] }
+  expect verdict(router_kinds() + [again]) == `kind "pool" is declared twice`
+}
+
+test "a key can't be declared twice in one kind, but two kinds may share it" {
+  var kinds = router_kinds()
+  kinds[2].keys.push(optional_key("prefix"))
+  expect verdict(kinds) == "accepted"
+  kinds[0].keys.push(optional_key("prefix"))
+  expect verdict(kinds) == `key "prefix" of kind "route" is declared twice`
+}
+
+test "a list of words can't be empty" {
+  expect verdict(router_kinds(balance: :words([])))
+    == `key "balance" of kind "pool" has an empty list of words`
+}
+
+test "bounds may be equal, but not reversed" {
+  expect verdict(router_kinds(rate: :number(5, 5))) == "accepted"
+  expect verdict(router_kinds(rate: :number(5, 4)))
+    == `key "rate" of kind "tier" has a lower bound above its upper`
+}
+
+test "a reference rule can name only what's declared" {
+  expect verdict_with_rule("pool", "server", "tier") == "accepted"
+  expect verdict_with_rule("pool", "fallback", "pool")
+    == `a reference rule names key "fallback" of kind "pool", which isn't declared`
+  expect verdict_with_rule("pool", "tier", "tier")
+    == `a reference rule names key "tier" of kind "pool", which isn't declared`
+  for (from_kind, to_kind) in [("host", "pool"), ("route", "host")] {
+    expect verdict_with_rule(from_kind, "pool", to_kind)
+      == `a reference rule names kind "host", which isn't declared`
+  }
+}
