@@ -18,6 +18,30 @@ pub type Allowed =
   // no leading zero after an optional `-`.
   | number(lower: Int, upper: Int)
 
+Allowed is Shown {
+  fn text(self) -> Text {
+    match self {
+      :text => "any text that isn't empty"
+      :words(words) => words.map(word => quoted(word)).join(" or ")
+      :number(lower, upper) => "a whole number from {lower} to {upper}, written plainly"
+    }
+  }
+}
+
+pub fn Allowed.accepts(self, value: Str) -> Bool {
+  match self {
+    :text => not value.is_empty()
+    :words(words) => words.any(word => word == value)
+    :number(lower, upper) => parse_plain_number(value) is some(number) and lower <= number <= upper
+  }
+}
+
+// `to_int` alone would also take `+5`, `010` and `-0`.
+fn parse_plain_number(value: Str) -> Int? {
+  first_digit = try value.trim_prefix("-").get(0)
+  if value == "0" or first_digit is '1'..='9' { value.to_int() } else { none }
+}
+
 // Why a server's declarations were refused.
 pub type BadDeclaration =
   | no_kinds

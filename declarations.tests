@@ -47,3 +47,43 @@ test "a reference rule can name only what's declared" {
       == `a reference rule names kind "host", which isn't declared`
   }
 }
+
+const any_number = Allowed.number(Int.min_value(), Int.max_value())
+
+test "text is anything but nothing" {
+  expect Allowed.text.accepts(each("x", "0", "two words", "\u{a0}"))
+  expect not Allowed.text.accepts("")
+}
+
+test "a word has to match exactly" {
+  allowed = Allowed.words(["on", "off"])
+  expect allowed.accepts("on") and allowed.accepts("off")
+  expect not allowed.accepts(each("On", "o", "onn", "on off", ""))
+}
+
+test "a number may be either bound, but not beyond them" (lower: i32, upper: i32) {
+  allowed = Allowed.number(lower, upper)
+  for bound in [Int(lower), Int(upper)] { expect allowed.accepts("{bound}") == (lower <= upper) }
+  for beyond in [Int(lower) - 1, Int(upper) + 1] { expect not allowed.accepts("{beyond}") }
+}
+
+test "the widest bounds take every 64-bit number, and no other" {
+  for value in ["-9223372036854775808", "9223372036854775807"] { expect any_number.accepts(value) }
+  for value in ["-9223372036854775809", "9223372036854775808", "1".repeat(1000)[..]] {
+    expect not any_number.accepts(value)
+  }
+}
+
+test "of all short texts, the numbers are just those that print back the same" {
+  pieces = ["", "-", "+", "0", "1", "9", " ", "_", ".", "e", "/", ":", "٣"]
+  for a in pieces {
+    for b in pieces {
+      for c in pieces {
+        for d in pieces {
+          value = "{a}{b}{c}{d}"
+          expect any_number.accepts(value) == (value.to_int() is some(n) and "{n}" == value)
+        }
+      }
+    }
+  }
+}
