@@ -83,3 +83,15 @@ fn check_settings(section: Section, kind: DeclaredKind) -> List<Breach> {
 
   breaches
 }
+
+// The file and line to sort by. A missing kind has neither, and goes before every file.
+pub fn Breach.position(self) -> (Str, Int) {
+  match self {
+    :missing_kind(_) => ("", 0)
+    :unknown_kind(place, _)
+      | :missing_key(place, _, _)
+      | :unknown_key(place, _, _)
+      | :repeated_key(place, _, _)
+      | :bad_value(place, _, _, _) => (place.file, place.line)
+  }
+}

@@ -1,13 +1,16 @@
-// Watches a folder of config files, and hands a server each set whose references all resolve.
+// Watches a folder of config files, and hands a server each set whose references all resolve, and
+// which fits the server's declarations if it has any.
 
 import system
+import ./declarations { BadDeclaration, DeclaredKind, check_declarations }
 import ./folder { ConfigFolder, NoWorkingDirectory, RealFolder, make_absolute }
 import ./poller { Poller, SizeLimit, Timing }
 import ./snapshot { Snapshot }
 import ./syntax { Section }
 import ./validation { Checked, Problem, ReferenceRule, all_references_resolve }
 
-const default_size_limit: SizeLimit = 8 << 20
+// The bytes that the files may add up to, unless the server gives another limit.
+export const default_size_limit: SizeLimit = 8 << 20
 
 // A set of files that was accepted. The sections are in order of file name, and then of line.
 pub data Config { version: Int, sections: List<Section> }
@@ -20,7 +23,12 @@ pub type Update =
   | rejected(List<Problem>)
 
 // Watches one folder. It only polls while a call of `next` is being awaited.
-pub unique type Watcher { poller: Poller, rules: List<ReferenceRule>, in_force: Config? = none }
+pub unique type Watcher {
+  poller: Poller,
+  rules: List<ReferenceRule>,
+  kinds: List<DeclaredKind>? = none,
+  in_force: Config? = none,
+}
   claim if @in_force is some(config) { all_references_resolve(config.sections, @rules) }
   claim every method { @rules == old @rules and @version() >= (old self).version() }
   claim every method {
@@ -56,6 +64,23 @@ export fn Watcher.with_size_limit(
   Watcher { poller: Poller.new(system.any_path(make_absolute(folder)), timing, size_limit), rules }
 }
 
+// Like `with_size_limit`, but it also rejects a set that doesn't fit `kinds`. The rules may name
+// only the kinds and keys that are declared there.
+export fn Watcher.with_kinds(
+  folder: Str,
+  rules: [ReferenceRule],
+  timing: Timing,
+  size_limit: SizeLimit,
+  kinds: [DeclaredKind],
+) -> Watcher fails BadDeclaration | NoWorkingDirectory {
+  require not folder.is_empty(), "the folder's path is empty"
+
+  check_declarations(kinds, rules)
+  var watcher = Watcher.with_size_limit(folder, rules, timing, size_limit)
+  watcher.kinds = copy kinds
+  watcher
+}
+
 spec fn Watcher.is_new(
   self,
   folder: Str,
@@ -87,7 +112,7 @@ export fn Watcher.next(edit self) waits -> Update fails NoAnswer {
 
   // The update is the check's verdict on the files that this call read.
   claim if succeeds {
-    last Poller.next returned read and is_verdict(result, validation.check(read, @rules))
+    last Poller.next returned read and is_verdict(result, validation.check(read, @rules, @kinds))
   }
 
   // An applied config is all that those files say, and nothing else. They're within the limit.
@@ -128,7 +153,7 @@ spec fn is_verdict(update: Update, checked: Checked) -> Bool {
 }
 
 fn Watcher.apply_if_valid(edit self, snapshot: Snapshot) -> Update {
-  Checked { sections, problems } = take validation.check(snapshot, @rules)
+  Checked { sections, problems } = take validation.check(snapshot, @rules, @kinds)
   if not problems.is_empty() { return :rejected(problems) }
   config = Config { version: (@in_force?.version else 0) + 1, sections }
   @in_force = config

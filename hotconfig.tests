@@ -4,6 +4,7 @@ import sim
 import system { FakeDisk, FsError }
 import tasks
 import unix { FileInfo, Metadata }
+import ./declarations { Allowed, router_kinds, router_rules }
 import ./syntax { Place, Setting }
 
 with Fs, Disk, FileInfo, FileControl = FakeDisk.new()
@@ -183,6 +184,150 @@ test "a tie for the largest goes to the first name, and only config files count"
   io.remove("conf/a.conf")
   for name in ["dump.sql", ".old.conf"] { Fs.write_file("conf/{name}", "x".repeat(1000)) }
   expect watcher.await_for(1m) == "v1: api"
+}
+
+const pools_file = "[pool web]\nserver = a:80\nserver = b:80\n"
+const routes_file = "[route shop]\nprefix = /shop\npool = web\n"
+const route_is_missing = `kind "route" is required, but there's no section of it`
+
+// Returns a watcher with a router's declarations, which has applied those two files.
+fn watch_declared(
+  kinds: [DeclaredKind] = router_kinds(),
+  size_limit: SizeLimit = default_size_limit,
+) -> Watcher {
+  Fs.write_file("conf/pools.conf", pools_file)
+  Fs.write_file("conf/routes.conf", routes_file)
+  var watcher = Watcher.with_kinds("conf", router_rules, test_timing, size_limit, kinds)
+  expect watcher.await_for(1m) == "v1: web shop"
+  watcher
+}
+
+fn Watcher.expect_problems(edit self, problems: [Text]) {
+  in_force = @current()
+  expect @await_for(1m) == problems.join("; ")
+  expect @current() == in_force
+  expect @await_for(1m) == "nothing"
+}
+
+test "a misspelled key is rejected, but only if there are declarations" {
+  var watcher = watch_declared()
+  Fs.write_file("conf/routes.conf", routes_file.replace("pool =", "pol ="))
+  watcher.expect_problems([
+    `routes.conf:1: key "pool" of kind "route" is missing`,
+    `routes.conf:3: key "pol" of kind "route" is unknown`,
+  ])
+
+  var undeclared = Watcher.new("conf", router_rules, test_timing)
+  expect undeclared.await_for(1m) == "v1: web shop"
+
+  Fs.write_file("conf/routes.conf", routes_file)
+  expect watcher.await_for(1m) == "v2: web shop"
+}
+
+test "a misspelled kind or an emptied file lacks a kind, but a folder with no files doesn't" {
+  var watcher = watch_declared()
+  Fs.write_file("conf/routes.conf", "[rout shop]\npool = nowhere\n")
+  watcher.expect_problems([route_is_missing, `routes.conf:1: kind "rout" is unknown`])
+
+  Fs.write_file("conf/routes.conf", "")
+  watcher.expect_problems([route_is_missing])
+
+  io.remove("conf/routes.conf")
+  io.remove("conf/pools.conf")
+  watcher.expect_problems(["the folder has no .conf files"])
+}
+
+test "a reference is checked even if it's repeated and has a bad value" {
+  var watcher = watch_declared()
+  Fs.write_file("conf/routes.conf", routes_file + "pool =\npool = web\n")
+  watcher.expect_problems([
+    `routes.conf:4: pool "" isn't defined`,
+    `routes.conf:4: key "pool" is already set on line 3`,
+    `routes.conf:4: key "pool" can't be "": expected any text that isn't empty`,
+    `routes.conf:5: key "pool" is already set on line 3`,
+  ])
+}
+
+fn expect_rates(lower: Int, upper: Int, good: [Str], bad: [Str]) {
+  var watcher = watch_declared(router_kinds(rate: :number(lower, upper)))
+  for index, rate in good {
+    Fs.write_file("conf/tiers.conf", "[tier gold]\nrate = {rate}\n")
+    expect watcher.await_for(1m) == "v{index + 2}: web shop gold"
+    expect watcher.current()?.sections[2].settings[0].value == rate
+  }
+
+  for rate in bad {
+    Fs.write_file("conf/tiers.conf", "[tier gold]\nrate = {rate}\n")
+    watcher.expect_problems([
+      "tiers.conf:2: key \"rate\" can't be \"{rate}\": "
+        + "expected a whole number from {lower} to {upper}, written plainly",
+    ])
+  }
+}
+
+test "a number has to be plain, and within its bounds" {
+  bad = ["0", "10001", "010", "+5", "5.0", "1_000", "10/s", "18446744073709551617"]
+  expect_rates(1, 10_000, ["1", "10000"], bad)
+}
+
+test "a number has to be plain, and fit in 64 bits, with the widest bounds" {
+  bad = ["-0", "-", "9223372036854775808"]
+  expect_rates(Int.min_value(), Int.max_value(), ["0", "-9223372036854775808"], bad)
+}
+
+test "a bad line supplies no key, and a section with problems still defines its name" {
+  var watcher = watch_declared()
+  Fs.write_file("conf/pools.conf", "[pool web]\nserver a:80\nbalance = Least_busy\n")
+  watcher.expect_problems([
+    `pools.conf:1: key "server" of kind "pool" is missing`,
+    "pools.conf:2: expected `key = value`",
+    `pools.conf:3: key "balance" can't be "Least_busy": expected "round_robin" or "least_busy"`,
+  ])
+}
+
+test "a duplicate section is checked alone" {
+  var watcher = watch_declared()
+  Fs.write_file("conf/shop2.conf", "[route shop]\n")
+  watcher.expect_problems([
+    `shop2.conf:1: route "shop" is already defined at routes.conf:1`,
+    `shop2.conf:1: key "prefix" of kind "route" is missing`,
+    `shop2.conf:1: key "pool" of kind "route" is missing`,
+  ])
+}
+
+test "a set that's too large has no other problem, but an unreadable file supplies no kind" {
+  var watcher = watch_declared(size_limit: 78)
+  Fs.write_file("conf/routes.conf", routes_file.replace("pool =", "pooll ="))
+  watcher.expect_problems([too_large(79, 78, "routes.conf")])
+
+  io.remove("conf/routes.conf")
+  io.make_folders("conf/routes.conf")
+  watcher.expect_problems([route_is_missing, "routes.conf can't be read: it's a folder"])
+
+  io.remove("conf/pools.conf")
+  watcher.expect_problems([route_is_missing, "routes.conf can't be read: it's a folder"])
+}
+
+test "a folder that can't be read has no other problem" {
+  var watcher = Watcher.with_kinds("conf", [], test_timing, 78, router_kinds())
+  watcher.expect_problems(["the folder can't be read: no such file or folder"])
+}
+
+test "bad declarations are refused when the watcher is made" {
+  kinds = router_kinds()
+  fallback = ReferenceRule { from_kind: "pool", key: "fallback", to_kind: "pool" }
+  expect watch_declared([]) fails :no_kinds
+  expect watch_declared(router_kinds(rate: :number(5, 4))) fails :reversed_bounds("tier", "rate")
+  expect watch_declared(kinds + [kinds[1]]) fails :kind_twice("pool")
+  expect watch_declared(router_kinds(balance: :words([]))) fails :no_words("pool", "balance")
+  expect Watcher.with_kinds(
+    "conf",
+    router_rules + [fallback],
+    test_timing,
+    78,
+    kinds,
+  ) fails :undeclared_key("pool", "fallback")
+  _ = watch_declared(router_kinds(rate: :number(5, 5)))
 }
 
 // A mount on which one file has another inode when it's open than its name has.

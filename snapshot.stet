@@ -25,4 +25,9 @@ pub fn Snapshot.met_change(self) -> Bool {
   @unreadable.any(failure => failure.reason is :changed)
 }
 
+// This is false if the set is too large, or the folder is unreadable or has no config files.
+pub fn Snapshot.tried_any_file(self) -> Bool {
+  not @files.is_empty() or @unreadable.any(failure => failure.file is not none)
+}
+
 pub spec fn Snapshot.bytes_held(self) -> Int { @files.sum(file => file.contents.size) }

@@ -1,5 +1,7 @@
 // Checks a set of config files as a whole.
 
+import ./breaches { Breach, find_breaches }
+import ./declarations { DeclaredKind }
 import ./grammar
 import ./snapshot { File, Snapshot, TooLarge, Unreadable }
 import ./syntax { BadLine, Place, Section, Setting }
@@ -21,6 +23,7 @@ pub type Problem =
   | unreadable(Unreadable)
   | no_files
   | too_large(TooLarge)
+  | breach(Breach)
 
 Problem is Shown {
   fn text(self) -> Text {
@@ -36,6 +39,7 @@ Problem is Shown {
       :too_large(TooLarge { total, limit, largest }) =>
         "the files add up to {total.text().with_commas()} bytes, "
           + "over the limit of {limit.with_commas()}, and the largest is {largest}"
+      :breach(breach) => "{breach}"
     }
   }
 }
@@ -43,8 +47,13 @@ Problem is Shown {
 // The set may be applied only if it has no problems.
 pub data Checked { sections: List<Section>, problems: List<Problem> }
 
-// Lists the problems by file and then by line.
-pub fn check(snapshot: Snapshot, rules: [ReferenceRule]) -> Checked {
+// Lists the problems by file and then by line, after any missing kinds. `kinds` is none if the
+// server has no declarations.
+pub fn check(
+  snapshot: Snapshot,
+  rules: [ReferenceRule],
+  kinds: List<DeclaredKind>? = none,
+) -> Checked {
   // Every broken reference is reported, and nothing else is reported as one.
   claim every reference: Reference {
     result.problems.has(:broken_reference(reference))
@@ -95,6 +104,11 @@ pub fn check(snapshot: Snapshot, rules: [ReferenceRule]) -> Checked {
   problems.append(bad_lines.map(bad => :bad_line(bad)))
   problems.append(find_duplicates(sections).map(again => :duplicate(again)))
   problems.append(find_broken_references(sections, rules).map(broken => :broken_reference(broken)))
+  if kinds is some(declared) and snapshot.tried_any_file() {
+    problems.append(find_breaches(sections, declared).map(breach => :breach(breach)))
+  }
+
+  // The sort is stable, so on one line the breaches stay last, and in their own order.
   problems.sort_by(problem => problem.position())
   proof if problems.is_empty() { resolves_unless_broken(sections, rules) }
   Checked { sections, problems }
@@ -268,5 +282,6 @@ fn Problem.position(self) -> (Str, Int) {
       | :bad_line(BadLine { place, .. }) => (place.file, place.line)
     :unreadable(failure) => (failure.file else "", 0)
     :no_files | :too_large(_) => ("", 0)
+    :breach(breach) => breach.position()
   }
 }
