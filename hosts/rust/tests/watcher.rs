@@ -10,7 +10,10 @@ use std::sync::{Mutex, MutexGuard, PoisonError};
 use std::task::{Context, Poll, Waker};
 use std::time::{Duration, Instant};
 use std::{env, fs, process::Command, thread};
-use stet_hotconfig::{stet, Config, Problem, ReferenceRule, Timing, Update, Watcher};
+use stet_hotconfig::{
+    stet, Allowed, BadDeclaration, Breach, Config, DeclaredKey, DeclaredKind, Place, Problem,
+    ReferenceRule, Timing, Update, Watcher, WatcherWithKindsFailure, DEFAULT_SIZE_LIMIT,
+};
 
 const QUIET: Duration = Duration::from_millis(30);
 const PATIENCE: Duration = Duration::from_secs(60);
@@ -279,6 +282,74 @@ fn a_large_set_arrives_even_if_every_call_is_dropped_at_its_first_wait() {
         }
     };
     assert!(matches!(update, Update::Applied(config) if names(&config) == ["web"]));
+}
+
+/// Declares one kind, `tier`, which is required and needs a `rate`.
+fn watch_tiers(
+    folder: &Folder,
+    allowed: &Allowed,
+    may_repeat: bool,
+) -> Result<Watcher, stet::Error<WatcherWithKindsFailure>> {
+    let allowed = allowed.clone();
+    let rate = DeclaredKey { name: "rate".into(), is_required: true, may_repeat, allowed };
+    let tier = DeclaredKind { name: "tier".into(), is_required: true, keys: vec![rate] };
+    Watcher::with_kinds(folder.path.to_str().unwrap(), &[], &timing(), DEFAULT_SIZE_LIMIT, &[tier])
+}
+
+#[test]
+fn the_six_breaches_can_be_told_apart() {
+    let folder = Folder::new("breaches");
+    let allowed = Allowed::Number { lower: i64::MIN, upper: i64::MAX };
+    let mut watcher = watch_tiers(&folder, &allowed, false).unwrap();
+    folder.save("a.conf", &format!("[tier gold]\nrate = {}\n", i64::MIN));
+    let first = applied(&mut watcher);
+    assert_eq!(first.sections[0].settings[0].value.parse(), Ok(i64::MIN));
+
+    let at = |line| Place { file: "a.conf".into(), line };
+    folder.save("a.conf", "[teir gold]\n");
+    let expected = [
+        Breach::MissingKind { kind: "tier".into() },
+        Breach::UnknownKind { place: at(1), kind: "teir".into() },
+    ];
+    assert_eq!(rejected(&mut watcher), expected.map(Problem::Breach));
+
+    folder.save("a.conf", "[tier gold]\nrat = 1\n[tier free]\nrate = 1\nrate = -0\n");
+    let expected = [
+        Breach::MissingKey { place: at(1), kind: "tier".into(), key: "rate".into() },
+        Breach::UnknownKey { place: at(2), kind: "tier".into(), key: "rat".into() },
+        Breach::RepeatedKey { place: at(5), key: "rate".into(), first_line: 4 },
+        Breach::BadValue { place: at(5), key: "rate".into(), value: "-0".into(), allowed },
+    ];
+    assert_eq!(rejected(&mut watcher), expected.map(Problem::Breach));
+    assert_eq!(watcher.current().unwrap(), Some(first));
+}
+
+#[test]
+fn a_bad_declaration_is_an_error_that_names_the_culprit() {
+    let made = watch_tiers(&Folder::new("refused"), &Allowed::Number { lower: 5, upper: 4 }, false);
+    let Err(stet::Error::Failed(error)) = made else { panic!("expected a failure") };
+    assert_eq!(error.to_string(), r#"key "rate" of kind "tier" has a lower bound above its upper"#);
+    let culprit = BadDeclaration::ReversedBounds { kind: "tier".into(), key: "rate".into() };
+    assert_eq!(error, WatcherWithKindsFailure::BadDeclaration(culprit));
+}
+
+/// Each of the sets nearly fills the size limit.
+#[test]
+fn a_long_section_is_checked_in_full() {
+    const SETTINGS: usize = 900_000;
+    let folder = Folder::new("long-section");
+    let watch = |may_repeat| watch_tiers(&folder, &Allowed::Text, may_repeat).unwrap();
+    folder.save("a.conf", &format!("[tier gold]\n{}", "rate = 1\n".repeat(SETTINGS)));
+    assert_eq!(applied(&mut watch(true)).sections[0].settings.len(), SETTINGS);
+
+    // A search from the top for each repeat's first line would have to pass all the unknown keys.
+    let unknown: String = (0..SETTINGS / 2).map(|n| format!("{n}=1\n")).collect();
+    let repeated = "rate = 1\n".repeat(SETTINGS / 2);
+    folder.save("a.conf", &format!("[tier gold]\n{unknown}{repeated}"));
+    let mut watcher = watch(false);
+    let started = Instant::now();
+    assert_eq!(rejected(&mut watcher).len(), SETTINGS - 1);
+    assert!(started.elapsed() < PATIENCE);
 }
 
 /// The tests share one working directory, so those that change it take turns.
