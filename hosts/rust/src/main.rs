@@ -2,7 +2,10 @@
 //! routes, pools and rate tiers are reloaded from a folder.
 use std::sync::{Arc, RwLock};
 use std::{convert::Infallible, env, error::Error, io, process, thread};
-use stet_hotconfig::{stet, Config, ReferenceRule, Section, Timing, Update, Watcher};
+use stet_hotconfig::{
+    stet, Allowed, Config, DeclaredKey, DeclaredKind, ReferenceRule, Section, Timing, Update,
+    Watcher, DEFAULT_SIZE_LIMIT,
+};
 
 fn main() -> Result<(), Box<dyn Error>> {
     let folder = env::args().nth(1).ok_or("usage: router FOLDER")?;
@@ -11,7 +14,8 @@ fn main() -> Result<(), Box<dyn Error>> {
         key: kind.into(),
         to_kind: kind.into(),
     });
-    let mut watcher = Watcher::new(&folder, &rules, &Timing::default())?;
+    let mut watcher =
+        Watcher::with_kinds(&folder, &rules, &Timing::default(), DEFAULT_SIZE_LIMIT, &kinds())?;
 
     // There's nothing to serve until the first config has been applied.
     let first = stet::block_on(next_config(&mut watcher))?;
@@ -29,6 +33,27 @@ fn main() -> Result<(), Box<dyn Error>> {
         println!("{}", route(&in_force.read().unwrap(), &path?));
     }
     Ok(())
+}
+
+/// All that the router understands. Files with anything else in them are rejected.
+fn kinds() -> [DeclaredKind; 3] {
+    let key = |name: &str| DeclaredKey {
+        name: name.into(),
+        is_required: true,
+        may_repeat: false,
+        allowed: Allowed::Text,
+    };
+    let route_keys = vec![
+        DeclaredKey { may_repeat: true, ..key("prefix") },
+        DeclaredKey { may_repeat: true, ..key("pool") },
+        DeclaredKey { is_required: false, ..key("tier") },
+    ];
+    let pool_keys = vec![DeclaredKey { may_repeat: true, ..key("server") }];
+    [
+        DeclaredKind { name: "route".into(), is_required: true, keys: route_keys },
+        DeclaredKind { name: "pool".into(), is_required: false, keys: pool_keys },
+        DeclaredKind { name: "tier".into(), is_required: false, keys: vec![key("rate")] },
+    ]
 }
 
 /// A server with an executor would spawn this as a task.

@@ -37,6 +37,16 @@ fn requests_use_the_last_good_config() {
     assert_eq!(ask("/hats"), "/hats -> [10.0.0.1:80, 10.0.0.2:80] at [10/s]");
     assert_eq!(ask("hats"), "hats -> no route");
 
+    folder.save("routes.conf", &ROUTES.replace("pool = payments", "pol = payments"));
+    assert_eq!(next_line(), r#"rejected: routes.conf:7: key "pool" of kind "route" is missing"#);
+    assert_eq!(next_line(), r#"rejected: routes.conf:9: key "pol" of kind "route" is unknown"#);
+
+    folder.save("routes.conf", &ROUTES.replace("[route checkout]", "[rout checkout]"));
+    assert_eq!(next_line(), r#"rejected: routes.conf:7: kind "rout" is unknown"#);
+
+    folder.save("routes.conf", "");
+    assert_eq!(next_line(), r#"rejected: kind "route" is required, but there's no section of it"#);
+
     folder.save("routes.conf", &ROUTES.replace("payments", "billing"));
     assert_eq!(next_line(), "rejected: routes.conf:9: pool \"billing\" isn't defined");
     assert_eq!(ask("/checkout"), "/checkout -> [10.0.1.1:443] at [500/s]");
