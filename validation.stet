@@ -105,7 +105,7 @@ pub fn check(
   problems.append(find_duplicates(sections).map(again => :duplicate(again)))
   problems.append(find_broken_references(sections, rules).map(broken => :broken_reference(broken)))
   if kinds is some(declared) and snapshot.tried_any_file() {
-    problems.append(find_breaches(sections, declared).map(breach => :breach(breach)))
+    for breach in take find_breaches(sections, declared) { problems.push(:breach(breach)) }
   }
 
   // The sort is stable, so on one line the breaches stay last, and in their own order.
