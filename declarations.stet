@@ -29,11 +29,31 @@ Allowed is Shown {
 }
 
 pub fn Allowed.accepts(self, value: Str) -> Bool {
+  claim result == @allows(value)
+
   match self {
     :text => not value.is_empty()
     :words(words) => words.any(word => word == value)
     :number(lower, upper) => parse_plain_number(value) is some(number) and lower <= number <= upper
   }
+}
+
+pub spec fn Allowed.allows(self, value: Str) -> Bool {
+  match self {
+    :text => value.size > 0
+    :words(words) => any word in words { word == value }
+    :number(lower, upper) => plain_number(value.bytes) is some(number) and lower <= number <= upper
+  }
+}
+
+// The number that's written, however large it is.
+spec fn plain_number(written: [u8]) -> Int? {
+  if written == ['0'] { return 0 }
+  is_negative = written.size > 0 and written[0] == '-'
+  digits = if is_negative { written[1..] } else { written }
+  if digits.size == 0 or digits[0] == '0' { return none }
+  if not every digit in digits { '0' <= digit <= '9' } { return none }
+  if is_negative { -value_of_digits(digits, 10) } else { value_of_digits(digits, 10) }
 }
 
 // `to_int` alone would also take `+5`, `010` and `-0`.
@@ -71,6 +91,9 @@ BadDeclaration is Shown {
 
 // Fails with the first mistake, taking the kinds in order and then the rules.
 pub fn check_declarations(kinds: [DeclaredKind], rules: [ReferenceRule]) fails BadDeclaration {
+  claim succeeds == are_sound(kinds, rules)
+  claim if fails mistake { is_mistake(mistake, kinds, rules) }
+
   if kinds.is_empty() { fail :no_kinds }
   for at, kind in kinds {
     if kinds[..at].any(earlier => earlier.name == kind.name) { fail :kind_twice(kind.name) }
@@ -85,6 +108,9 @@ pub fn check_declarations(kinds: [DeclaredKind], rules: [ReferenceRule]) fails B
 }
 
 fn check_keys(kind: DeclaredKind) fails BadDeclaration {
+  claim succeeds == kind.is_sound()
+  claim if fails mistake { is_mistake_in(mistake, kind) }
+
   for at, key in kind.keys {
     if kind.keys[..at].any(earlier => earlier.name == key.name) {
       fail :key_twice(kind.name, key.name)
@@ -95,6 +121,67 @@ fn check_keys(kind: DeclaredKind) fails BadDeclaration {
       :words(words) => if words.is_empty() { fail :no_words(kind.name, key.name) }
       :number(lower, upper) => if lower > upper { fail :reversed_bounds(kind.name, key.name) }
     }
+  }
+}
+
+pub spec fn are_sound(kinds: [DeclaredKind], rules: [ReferenceRule]) -> Bool {
+  kinds.size > 0
+    and kinds.all_distinct(kind => kind.name)
+    and every kind in kinds { kind.is_sound() }
+    and every rule in rules {
+      declares_key(kinds, rule.from_kind, rule.key) and declares(kinds, rule.to_kind)
+    }
+}
+
+pub spec fn DeclaredKind.is_sound(self) -> Bool {
+  @keys.all_distinct(key => key.name) and every key in @keys {
+    match key.allowed {
+      :text => true
+      :words(words) => words.size > 0
+      :number(lower, upper) => lower <= upper
+    }
+  }
+}
+
+pub spec fn declares(kinds: [DeclaredKind], name: Str) -> Bool {
+  any kind in kinds { kind.name == name }
+}
+
+spec fn declares_key(kinds: [DeclaredKind], kind_name: Str, key_name: Str) -> Bool {
+  any kind in kinds { kind.name == kind_name and kind.declares(key_name) }
+}
+
+pub spec fn DeclaredKind.declares(self, name: Str) -> Bool {
+  any key in @keys { key.name == name }
+}
+
+// What the refusal says is true of the kind or key that it names.
+pub spec fn is_mistake(
+  mistake: BadDeclaration,
+  kinds: [DeclaredKind],
+  rules: [ReferenceRule],
+) -> Bool {
+  match mistake {
+    :no_kinds => kinds.size == 0
+    :kind_twice(name) => any at, kind in kinds { kind.name == name and declares(kinds[..at], name) }
+    :key_twice(_, _) | :no_words(_, _) | :reversed_bounds(_, _) => any kind in kinds {
+      is_mistake_in(mistake, kind)
+    }
+    :undeclared_kind(name) => not declares(kinds, name)
+      and any rule in rules { rule.from_kind == name or rule.to_kind == name }
+    :undeclared_key(kind, key) => not declares_key(kinds, kind, key)
+      and any rule in rules { rule.from_kind == kind and rule.key == key }
+  }
+}
+
+spec fn is_mistake_in(mistake: BadDeclaration, kind: DeclaredKind) -> Bool {
+  any at, key in kind.keys {
+    (mistake == :key_twice(kind.name, key.name)
+        and any earlier in kind.keys[..at] { earlier.name == key.name })
+      or (mistake == :no_words(kind.name, key.name) and key.allowed is :words([]))
+      or (mistake == :reversed_bounds(kind.name, key.name)
+        and key.allowed is :number(lower, upper)
+        and lower > upper)
   }
 }
 
