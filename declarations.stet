@@ -126,14 +126,19 @@ fn check_keys(kind: DeclaredKind) fails BadDeclaration {
 
 pub spec fn are_sound(kinds: [DeclaredKind], rules: [ReferenceRule]) -> Bool {
   kinds.size > 0
-    and kinds.all_distinct(kind => kind.name)
+    and are_unambiguous(kinds)
     and every kind in kinds { kind.is_sound() }
     and every rule in rules {
       declares_key(kinds, rule.from_kind, rule.key) and declares(kinds, rule.to_kind)
     }
 }
 
-pub spec fn DeclaredKind.is_sound(self) -> Bool {
+pub spec fn are_unambiguous(kinds: [DeclaredKind]) -> Bool {
+  kinds.all_distinct(kind => kind.name)
+    and every kind in kinds { kind.keys.all_distinct(key => key.name) }
+}
+
+spec fn DeclaredKind.is_sound(self) -> Bool {
   @keys.all_distinct(key => key.name) and every key in @keys {
     match key.allowed {
       :text => true

@@ -2,12 +2,12 @@
 // which fits the server's declarations if it has any.
 
 import system
-import ./declarations { BadDeclaration, DeclaredKind, check_declarations }
+import ./declarations { BadDeclaration, DeclaredKind, are_sound, check_declarations, is_mistake }
 import ./folder { ConfigFolder, NoWorkingDirectory, RealFolder, make_absolute }
 import ./poller { Poller, SizeLimit, Timing }
 import ./snapshot { Snapshot }
 import ./syntax { Section }
-import ./validation { Checked, Problem, ReferenceRule, all_references_resolve }
+import ./validation { Checked, Problem, ReferenceRule, all_references_resolve, fit_if_declared }
 
 // The bytes that the files may add up to, unless the server gives another limit.
 export const default_size_limit: SizeLimit = 8 << 20
@@ -30,6 +30,9 @@ pub unique type Watcher {
   in_force: Config? = none,
 }
   claim if @in_force is some(config) { all_references_resolve(config.sections, @rules) }
+  claim if @in_force is some(config) { fit_if_declared(config.sections, @kinds) }
+  claim if @kinds is some(kinds) { are_sound(kinds, @rules) }
+  claim every method { @kinds == old @kinds }
   claim every method { @rules == old @rules and @version() >= (old self).version() }
   claim every method {
     @poller.folder == old @poller.folder
@@ -44,7 +47,10 @@ pub unique type Watcher {
 export fn Watcher.new(folder: Str, rules: [ReferenceRule], timing: Timing) -> Watcher
     fails NoWorkingDirectory {
   require not folder.is_empty(), "the folder's path is empty"
-  claim if succeeds { result.is_new(folder, rules, timing, 8_388_608) }
+  claim if succeeds {
+    result.is_new(folder, rules, timing, 8_388_608) and result.kinds is none
+  }
+
   claim fails == make_absolute failed
 
   Watcher.with_size_limit(folder, rules, timing, default_size_limit)
@@ -58,7 +64,10 @@ export fn Watcher.with_size_limit(
   size_limit: SizeLimit,
 ) -> Watcher fails NoWorkingDirectory {
   require not folder.is_empty(), "the folder's path is empty"
-  claim if succeeds { result.is_new(folder, rules, timing, size_limit) }
+  claim if succeeds {
+    result.is_new(folder, rules, timing, size_limit) and result.kinds is none
+  }
+
   claim fails == make_absolute failed
 
   Watcher { poller: Poller.new(system.any_path(make_absolute(folder)), timing, size_limit), rules }
@@ -74,6 +83,14 @@ export fn Watcher.with_kinds(
   kinds: [DeclaredKind],
 ) -> Watcher fails BadDeclaration | NoWorkingDirectory {
   require not folder.is_empty(), "the folder's path is empty"
+  claim if succeeds {
+    result.is_new(folder, rules, timing, size_limit)
+      and result.kinds is some(kept)
+      and kept == kinds
+  }
+
+  claim fails == (not are_sound(kinds, rules) or make_absolute failed)
+  claim if fails BadDeclaration(mistake) { is_mistake(mistake, kinds, rules) }
 
   check_declarations(kinds, rules)
   var watcher = Watcher.with_size_limit(folder, rules, timing, size_limit)
@@ -104,6 +121,7 @@ export fn Watcher.next(edit self) waits -> Update fails NoAnswer {
   claim never uses files except [files.read]
   claim if succeeds and result is :applied(config) {
     all_references_resolve(config.sections, @rules)
+      and fit_if_declared(config.sections, @kinds)
       and config.version == (old self).version() + 1
       and @in_force == config
   } else {

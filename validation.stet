@@ -1,7 +1,7 @@
 // Checks a set of config files as a whole.
 
-import ./breaches { Breach, find_breaches }
-import ./declarations { DeclaredKind }
+import ./breaches { Breach, find_breaches, fit, is_breach }
+import ./declarations { DeclaredKind, are_unambiguous }
 import ./grammar
 import ./snapshot { File, Snapshot, TooLarge, Unreadable }
 import ./syntax { BadLine, Place, Section, Setting }
@@ -54,6 +54,8 @@ pub fn check(
   rules: [ReferenceRule],
   kinds: List<DeclaredKind>? = none,
 ) -> Checked {
+  proved require if kinds is some(declared) { are_unambiguous(declared) }
+
   // Every broken reference is reported, and nothing else is reported as one.
   claim every reference: Reference {
     result.problems.has(:broken_reference(reference))
@@ -86,8 +88,17 @@ pub fn check(
   claim result.problems.has(:no_files)
     == (snapshot.files.is_empty() and snapshot.unreadable.is_empty() and snapshot.too_large is none)
 
+  // So is every breach, unless the set is too large or the folder shows no config files.
+  claim every breach: Breach {
+    result.problems.has(:breach(breach))
+      == (kinds is some(declared)
+        and has_config_file(snapshot)
+        and is_breach(breach, result.sections, declared))
+  }
+
   // Good files are never turned away, and no name in an accepted set has two meanings.
-  claim result.problems.is_empty() == is_valid(snapshot, result.sections, rules)
+  claim result.problems.is_empty()
+    == (is_valid(snapshot, result.sections, rules) and fit_if_declared(result.sections, kinds))
 
   var sections = List<Section>(), bad_lines = List<BadLine>()
   for index, file in snapshot.files {
@@ -137,6 +148,14 @@ pub spec fn all_references_resolve(sections: [Section], rules: [ReferenceRule]) 
       }
     }
   }
+}
+
+pub spec fn fit_if_declared(sections: [Section], kinds: List<DeclaredKind>?) -> Bool {
+  if kinds is some(declared) { fit(sections, declared) }
+}
+
+spec fn has_config_file(snapshot: Snapshot) -> Bool {
+  snapshot.files.size > 0 or any failure in snapshot.unreadable { failure.file is not none }
 }
 
 pub spec fn is_broken(reference: Reference, sections: [Section], rules: [ReferenceRule]) -> Bool {
