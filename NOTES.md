@@ -57,4 +57,4 @@
 - Files that were read aren't read again while their stamps are unchanged. So a write through a memory mapping can be missed until the next edit.
 - A file has no end marker. If a writer stalls for a whole quiet interval, or dies, the part that it wrote is applied if its references resolve, even if it's empty.
 - A watcher with no declarations checks only references, so it applies `Pool = api` or `pol = api` as it is.
-- A declared kind, key or word that no file could hold, such as a key with a space in it, isn't refused. It never matches, so if it's required, it's reported as missing.
+- A declared kind, key or word that no file could hold, such as a key with a space in it, isn't refused. It never matches, so such a kind or key is always missing if it's required.

@@ -1,6 +1,6 @@
 # hotconfig
 
-Reloads a Rust server's config from a folder of files that refer to each other by name. It polls the files' sizes and timestamps, waits until they've stopped changing, reads them all, and checks them as one set. The server gets either a config in which every reference resolves, or a list of what's wrong while the last good config stays in force.
+Reloads a Rust server's config from a folder of files that refer to each other by name. It polls the files' sizes and timestamps, waits until they've stopped changing, reads them all, and checks them as one set. The server gets either a config in which every reference resolves, and which fits the kinds and keys that it has declared, or a list of what's wrong while the last good config stays in force.
 
 ## Try it
 hosts/rust is a toy router, which says where each path that you type would go.
@@ -14,6 +14,11 @@ Type `/checkout`. Then rename `payments` to `billing` in hosts/rust/conf/routes.
     /checkout -> [10.0.1.1:443] at [500/s]
     rejected: routes.conf:9: pool "billing" isn't defined
     applied version 2
+
+The router declares its kinds and keys, so a typo doesn't go live either. Change `pool` to `pol` on that line of routes.conf:
+
+    rejected: routes.conf:7: key "pool" of kind "route" is missing
+    rejected: routes.conf:9: key "pol" of kind "route" is unknown
 
 ## The files
 The set is every `*.conf` file directly in the folder, apart from hidden ones. Each has `[kind name]` sections, `key = value` settings and whole-line `#` comments.
@@ -54,19 +59,53 @@ async fn watch() -> Result<(), Box<dyn std::error::Error>> {
 - Choose a quiet interval that's longer than a tick of the disk's clock, which is 2 s on FAT. Two writes of the same size in one tick look like one.
 - Have tools save by writing a new file and renaming it. A file that's left half written for a quiet interval is taken as it is, and a write through a memory mapping may not be seen.
 - A relative path is taken from the working directory when the watcher is made, so your server may change directory afterwards. If that directory can't be found, `new` fails with `NoWorkingDirectory`.
-- Only references are checked. A route with no `pool` at all, a misspelled key, or a value that should be a number, is for your server to handle.
+- A watcher from `new` or `with_size_limit` checks only references. To reject a route with no `pool` at all, a misspelled key, or a value that should be a number, declare your kinds.
+
+## Declaring your kinds
+List every kind of section that your server understands, with its keys, and make the watcher with `with_kinds`.
+
+```rust
+use stet_hotconfig::{Allowed, DeclaredKey, DeclaredKind, DEFAULT_SIZE_LIMIT};
+
+fn make_watcher(rules: &[ReferenceRule]) -> Result<Watcher, Box<dyn std::error::Error>> {
+    let key = |name: &str, allowed| DeclaredKey { name: name.into(), is_required: true, may_repeat: false, allowed };
+    let route = DeclaredKind {
+        name: "route".into(),
+        is_required: true, // The set needs at least one route.
+        keys: vec![key("prefix", Allowed::Text), key("pool", Allowed::Text)],
+    };
+    let balance = Allowed::Words(vec!["round_robin".into(), "least_busy".into()]);
+    let pool = DeclaredKind {
+        name: "pool".into(),
+        is_required: false,
+        keys: vec![
+            DeclaredKey { may_repeat: true, ..key("server", Allowed::Text) },
+            DeclaredKey { is_required: false, ..key("balance", balance) },
+            key("connections", Allowed::Number { lower: 1, upper: 10_000 }),
+        ],
+    };
+    Ok(Watcher::with_kinds("conf", rules, &Timing::default(), DEFAULT_SIZE_LIMIT, &[route, pool])?)
+}
+```
+
+- `Text` is any value that isn't empty, and in `Words` case matters. A `Number` may be either bound, and has to be written plainly, so `+5`, `010` and `1_000` are bad values. Values still arrive as text, and a number always parses as an `i64`.
+- A set that doesn't fit is rejected with a `Problem::Breach` for each fault, beside its other problems. That holds a `MissingKind`, `UnknownKind`, `MissingKey`, `UnknownKey`, `RepeatedKey` or `BadValue`. NOTES.md has the exact rules.
+- `with_kinds` fails with a `BadDeclaration` that names the culprit if the declarations make no sense, as when a reference rule names a kind or key that they lack.
+- Valid files cost about the same as with no declarations, but a rejection can cost more. 8 MiB of nothing but repeated keys with bad values took about 5 s and 3 GB. Each `BadValue` has its own copy of the key's words, so 200,000 of them took 7 s and 5.7 GB with a list of 250. If a list is that long, lower the size limit.
 
 ## What's proved
 The proofs take the system's answers as given: the folder's names, each file's metadata and bytes, and the clock.
 
 **What's applied**
 - An applied config defines every name that it refers to, in a section of the right kind, and none twice.
+- It fits the declarations, if there are any. It has every required kind and key, no undeclared one, no repeat of a key that may not repeat, and only allowed values.
 - It has just the sections and settings that are written in the files that were read, in order, each with its file and line. grammar.stet says what a line means, and shares no code with the parser.
 - Those are all the config files that the scan listed, even empty ones, each with the bytes that a read of its whole size gave. If one can't be read, the set is rejected.
 - Once it had been read, each was still the very file that the scan saw, with the same size and times. So a link that's swapped and swapped back can't slip in another file.
-- If a set is within the size limit, a rejection lists every broken reference, duplicate section and bad line, with its file and line, and every unreadable file, with its reason. It lists nothing else, unless the folder is unreadable or has no config files. A set with none of those faults is applied.
+- If a set is within the size limit, a rejection lists every broken reference, duplicate section and bad line, with its file and line, every unreadable file, with its reason, and every breach of the declarations. It lists nothing else. If the folder is unreadable or has no config files, it says only that. A set with none of those faults is applied.
 - A set is called too large if its listed sizes add up to more than the limit, and only then. It isn't read, and its rejection gives nothing but the total, the limit and the first of the largest files. No applied set is over the limit.
 - Each applied config's version is one more than the last, and `current` returns that config until the next is applied. A rejected set or a canceled call leaves it in force.
+- Declarations are refused just when they have one of the mistakes that NOTES.md lists, and the mistake that's given is one that they have. A watcher's declarations never change.
 
 **When files are read**
 - A scan lists every config file, with the size, times, device and inode that the system gave for it. Anything but a regular file has size 0.
@@ -79,7 +118,7 @@ The proofs take the system's answers as given: the folder's names, each file's m
 
 **What it touches**
 - The watcher lists only the folder that it was given, and looks up and opens only names in that folder. The compiler checks that it never writes.
-- The folder's path never changes. A relative one is joined to the working directory that the system gave when the watcher was made, and making it fails only if the system gave none.
+- The folder's path never changes. A relative one is joined to the working directory that the system gave when the watcher was made, and with sound declarations, or none, making it fails only if the system gave no directory.
 
 ## What's checked at run time
 - That a link doesn't lead out of the folder, on each lookup and read. Tests try links that do.
@@ -90,6 +129,7 @@ The proofs take the system's answers as given: the folder's names, each file's m
 - That `next` keeps polling at the poll interval until it has an update or is canceled, and that dropping it loses nothing and causes no extra scans.
 - So, over many calls, that a newer version never has older contents, and that the last edit always arrives, once. Those are tried against a plain model, with saves and cancels at generated times, with simulated disk faults, and from Rust with a second thread editing real files.
 - That a file which seems to change during every read is reported after the third, once. That's tried against a plain model, and on an imitation of such a mount, but not on a real one.
-- The order and wording of a rejection's problems, and that none is repeated.
+- The order and wording of a rejection's problems, and that none is repeated. With declarations, the whole list is compared with a plain model's, on generated files and declarations.
+- That a very long section is checked in good time. That's tried from Rust, with 900,000 settings.
 - That no invisible character or odd line end hides a broken reference.
 - That a pipe with a config file's name doesn't hang the watcher, and that Rust gets the values that the library returned.
