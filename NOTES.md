@@ -1,5 +1,8 @@
 # Notes
 
+## Open questions
+- **What if a default names a section that isn't defined,** as when a route has no `tier` and there's no `[tier free]`? The set is rejected with a broken reference at that route's header, though it would be valid with no declarations. Applying it would break rule 1 with the default, and rule 13 without it. So in rule 11, such files are taken not to fit.
+
 ## Rules that must always hold
 1. My server never gets a config that refers to a name that isn't defined in that same config.
 2. When my files are rejected, I'm told the file and line of every broken reference, and the last good config stays in force. The one exception to listing them is a set that's over the size limit.
@@ -11,8 +14,10 @@
 8. However large my files are, or grow while they're being read, one reading never takes in more bytes than the limit, and no set over the limit is applied.
 9. The watcher keeps to the folder that I named, wherever my server goes afterwards.
 10. My server never gets a config that breaks its declarations.
-11. Files that would be valid with no declarations, and that fit mine, are never turned away.
+11. Files that would be valid with no declarations, and that fit mine, are never turned away. Fitting includes defining each name that they get from a default.
 12. Once my files have been read, a rejection lists every breach of my declarations and every broken reference, each once.
+13. In every config that my server gets, each section has every key that has a default in its kind.
+14. A default never replaces, or adds to, a value that I wrote.
 
 ## Other rules
 - The set is the files directly in the folder whose names end in `.conf` and don't begin with a dot. No other file is read, counts toward the size, or restarts the wait.
@@ -37,7 +42,7 @@
 ## Declarations
 - A server may declare its kinds when it makes a watcher. A kind is required or optional, and lists its keys. A key is required or optional, may repeat or may not, and takes any text that isn't empty, one of a list of words, or a whole number between two 64-bit bounds, both included.
 - Case matters in a word. A number is `0`, or ASCII digits with no leading zero after an optional `-`.
-- Making the watcher fails if there are no kinds, a kind is declared twice, a key is declared twice in one kind, a list of words is empty, a lower bound is above its upper, or a reference rule names a kind or key that isn't declared. The reason names one culprit, even if there are several.
+- Making the watcher fails if there are no kinds, a kind is declared twice, a key is declared twice in one kind, a list of words is empty, a lower bound is above its upper, a required key has a default, a default isn't a value that its key takes, or a reference rule names a kind or key that isn't declared. The reason names one culprit, even if there are several.
 - Six breaches reject a set:
   1. A missing kind: the set has no section of a required kind. It has no file or line.
   2. An unknown kind, at the header. That section's settings aren't checked.
@@ -50,11 +55,19 @@
 - A section with problems still defines its name, and counts for its kind. Sections that duplicate each other are each checked alone.
 - A bad line, a bad header or an unreadable file supplies no key and no section, so required kinds are missing even if no file can be read. Settings below a bad header aren't checked.
 - If the set is too large, or the folder is unreadable or has no config files, that's the only problem.
-- Each problem prints as one line, so a line end in a declared name or word prints as `\n` or `\r`.
+- Each problem prints as one line, so a line end in a declared name, word or default prints as `\n` or `\r`.
 - Checking takes time roughly in proportion to the size of the files, even if one section has 200,000 settings.
+
+## Defaults
+- An optional key may have one default. A section of that kind that doesn't set the key gets one setting of it, whose value is exactly as given, even if no file could hold it, as with a space at its end.
+- Defaults follow the section's written settings, in the order that their keys are declared. Each has the file and line of the section's header, and is marked as a default.
+- A section that sets the key gets no default for it, even if the key may repeat. A bad value, even an empty one, is still a problem.
+- Defaults add no sections, and count for nothing toward the size limit.
+- A default is checked as a reference in each section that gets it, even one with other problems, and nowhere else. If it's broken, it's listed at the header, after any duplicate there, in the order declared. Two defaults of one section that name the same missing section are one problem.
 
 ## Known limits
 - Files that were read aren't read again while their stamps are unchanged. So a write through a memory mapping can be missed until the next edit.
 - A file has no end marker. If a writer stalls for a whole quiet interval, or dies, the part that it wrote is applied if its references resolve, even if it's empty.
 - A watcher with no declarations checks only references, so it applies `Pool = api` or `pol = api` as it is.
-- A declared kind, key or word that no file could hold, such as a key with a space in it, isn't refused. It never matches, so such a kind or key is always missing if it's required.
+- A declared kind, key or word that no file could hold, such as a key with a space in it, isn't refused. It never matches, so such a kind or key is always missing if it's required, and such a key always gets its default if it has one.
+- Each bad value gives all of its key's words, so a rejection with many of them takes a lot of memory if the list is long.
