@@ -27,6 +27,15 @@ pub fn router_kinds(
   ]
 }
 
+pub fn kinds_with_defaults() -> List<DeclaredKind> {
+  var kinds = router_kinds()
+  kinds[0].keys[2].default = "free"
+  kinds[1].keys[1].default = "round_robin"
+  retry_on = optional_key("retry_on", :number(400, 599))
+  kinds[1].keys.push(DeclaredKey { ..retry_on, may_repeat: true, default: "503" })
+  kinds
+}
+
 pub fn required_key(name: Str, allowed: Allowed = :text) -> DeclaredKey {
   DeclaredKey { name, is_required: true, may_repeat: false, allowed }
 }

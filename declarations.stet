@@ -5,8 +5,15 @@ import ./validation { ReferenceRule }
 // If a kind is required, the set has to have at least one section of it.
 pub data DeclaredKind { name: Text, is_required: Bool, keys: List<DeclaredKey> }
 
-// If a key is required, every section of its kind has to set it.
-pub data DeclaredKey { name: Text, is_required: Bool, may_repeat: Bool, allowed: Allowed }
+// If a key is required, every section of its kind has to set it. An optional key may have a
+// default, which is its value in each section that doesn't set it.
+pub data DeclaredKey {
+  name: Text,
+  is_required: Bool,
+  may_repeat: Bool,
+  allowed: Allowed,
+  default: Text? = none,
+}
 
 // The values that a key takes.
 pub type Allowed =
@@ -73,6 +80,9 @@ pub type BadDeclaration =
   | undeclared_kind(kind: Text)
   // A reference rule names this key.
   | undeclared_key(kind: Text, key: Text)
+  | required_with_default(kind: Text, key: Text)
+  // The default isn't a value that the key takes.
+  | bad_default(kind: Text, key: Text)
 
 BadDeclaration is Shown {
   fn text(self) -> Text {
@@ -85,6 +95,9 @@ BadDeclaration is Shown {
       :undeclared_kind(kind) => "a reference rule names kind {quoted(kind)}, which isn't declared"
       :undeclared_key(kind, key) =>
         "a reference rule names {key_of(kind, key)}, which isn't declared"
+      :required_with_default(kind, key) =>
+        "{key_of(kind, key)} is required, so it can't have a default"
+      :bad_default(kind, key) => "{key_of(kind, key)} has a default that isn't a value it takes"
     }
   }
 }
@@ -121,6 +134,11 @@ fn check_keys(kind: DeclaredKind) fails BadDeclaration {
       :words(words) => if words.is_empty() { fail :no_words(kind.name, key.name) }
       :number(lower, upper) => if lower > upper { fail :reversed_bounds(kind.name, key.name) }
     }
+
+    if key.default is some(value) {
+      if key.is_required { fail :required_with_default(kind.name, key.name) }
+      if not key.allowed.accepts(value) { fail :bad_default(kind.name, key.name) }
+    }
   }
 }
 
@@ -139,13 +157,17 @@ pub spec fn are_unambiguous(kinds: [DeclaredKind]) -> Bool {
 }
 
 spec fn DeclaredKind.is_sound(self) -> Bool {
-  @keys.all_distinct(key => key.name) and every key in @keys {
-    match key.allowed {
-      :text => true
-      :words(words) => words.size > 0
-      :number(lower, upper) => lower <= upper
+  @keys.all_distinct(key => key.name)
+    and every key in @keys {
+      match key.allowed {
+        :text => true
+        :words(words) => words.size > 0
+        :number(lower, upper) => lower <= upper
+      }
     }
-  }
+    and every key in @keys {
+      if key.default is some(value) { not key.is_required and key.allowed.allows(value) }
+    }
 }
 
 pub spec fn declares(kinds: [DeclaredKind], name: Str) -> Bool {
@@ -169,9 +191,11 @@ pub spec fn is_mistake(
   match mistake {
     :no_kinds => kinds.size == 0
     :kind_twice(name) => any at, kind in kinds { kind.name == name and declares(kinds[..at], name) }
-    :key_twice(_, _) | :no_words(_, _) | :reversed_bounds(_, _) => any kind in kinds {
-      is_mistake_in(mistake, kind)
-    }
+    :key_twice(_, _)
+      | :no_words(_, _)
+      | :reversed_bounds(_, _)
+      | :required_with_default(_, _)
+      | :bad_default(_, _) => any kind in kinds { is_mistake_in(mistake, kind) }
     :undeclared_kind(name) => not declares(kinds, name)
       and any rule in rules { rule.from_kind == name or rule.to_kind == name }
     :undeclared_key(kind, key) => not declares_key(kinds, kind, key)
@@ -187,6 +211,12 @@ spec fn is_mistake_in(mistake: BadDeclaration, kind: DeclaredKind) -> Bool {
       or (mistake == :reversed_bounds(kind.name, key.name)
         and key.allowed is :number(lower, upper)
         and lower > upper)
+      or (mistake == :required_with_default(kind.name, key.name)
+        and key.is_required
+        and key.default is not none)
+      or (mistake == :bad_default(kind.name, key.name)
+        and key.default is some(value)
+        and not key.allowed.allows(value))
   }
 }
 

@@ -48,6 +48,35 @@ test "a reference rule can name only what's declared" {
   }
 }
 
+fn verdict_with_default(name: Str, value: Str) -> Text {
+  var kinds = kinds_with_defaults()
+  for edit kind in kinds {
+    for edit key in kind.keys {
+      if key.name == name { key.default = value }
+    }
+  }
+
+  verdict(kinds)
+}
+
+test "a required key can't have a default" {
+  expect verdict_with_default("prefix", each("/", ""))
+    == `key "prefix" of kind "route" is required, so it can't have a default`
+}
+
+test "a default has to be a value that its key takes" {
+  expect verdict_with_default("retry_on", "599") == "accepted"
+  (kind, key, value) = each(
+    ("pool", "balance", "Round_robin"),
+    ("pool", "retry_on", "600"),
+    ("pool", "retry_on", "0503"),
+    ("route", "tier", ""),
+  )
+
+  expect verdict_with_default(key, value)
+    == "key \"{key}\" of kind \"{kind}\" has a default that isn't a value it takes"
+}
+
 const any_number = Allowed.number(Int.min_value(), Int.max_value())
 
 test "text is anything but nothing" {

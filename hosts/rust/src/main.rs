@@ -42,6 +42,7 @@ fn kinds() -> [DeclaredKind; 3] {
         is_required: true,
         may_repeat: false,
         allowed: Allowed::Text,
+        default: None,
     };
     let route_keys = vec![
         DeclaredKey { may_repeat: true, ..key("prefix") },

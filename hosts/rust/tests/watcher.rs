@@ -291,7 +291,8 @@ fn watch_tiers(
     may_repeat: bool,
 ) -> Result<Watcher, stet::Error<WatcherWithKindsFailure>> {
     let allowed = allowed.clone();
-    let rate = DeclaredKey { name: "rate".into(), is_required: true, may_repeat, allowed };
+    let rate =
+        DeclaredKey { name: "rate".into(), is_required: true, may_repeat, allowed, default: None };
     let tier = DeclaredKind { name: "tier".into(), is_required: true, keys: vec![rate] };
     Watcher::with_kinds(folder.path.to_str().unwrap(), &[], &timing(), DEFAULT_SIZE_LIMIT, &[tier])
 }
