@@ -14,10 +14,12 @@ Place is Shown {
   fn text(self) -> Text { "{@file}:{@line}" }
 }
 
-// A `key = value` line.
-pub data Setting { key: Text, value: Text, place: Place }
+// A `key = value` line, or the default of a key that its section doesn't set. A default has the
+// place of the section's header.
+pub data Setting { key: Text, value: Text, place: Place, is_default: Bool = false }
 
-// A `[kind name]` line and the settings below it, in the order written. A key may be repeated.
+// A `[kind name]` line and the settings below it, in the order written, followed by any defaults.
+// A key may be repeated.
 pub data Section { kind: Text, name: Text, place: Place, settings: List<Setting> = [] }
 
 // What's wrong with a line that can't be understood.
