@@ -73,8 +73,8 @@ export fn Watcher.with_size_limit(
   Watcher { poller: Poller.new(system.any_path(make_absolute(folder)), timing, size_limit), rules }
 }
 
-// Like `with_size_limit`, but it also rejects a set that doesn't fit `kinds`. The rules may name
-// only the kinds and keys that are declared there.
+// Like `with_size_limit`, but it also rejects a set that doesn't fit `kinds`, and gives each
+// section their defaults. The rules may name only the kinds and keys that are declared there.
 export fn Watcher.with_kinds(
   folder: Str,
   rules: [ReferenceRule],

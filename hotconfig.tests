@@ -4,7 +4,7 @@ import sim
 import system { FakeDisk, FsError }
 import tasks
 import unix { FileInfo, Metadata }
-import ./declarations { Allowed, router_kinds, router_rules }
+import ./declarations { Allowed, kinds_with_defaults, router_kinds, router_rules }
 import ./syntax { Place, Setting }
 
 with Fs, Disk, FileInfo, FileControl = FakeDisk.new()
@@ -328,6 +328,117 @@ test "bad declarations are refused when the watcher is made" {
     kinds,
   ) fails :undeclared_key("pool", "fallback")
   _ = watch_declared(router_kinds(rate: :number(5, 5)))
+}
+
+const one_server = "[pool web]\nserver = a:80\n"
+const tiers_file = "[tier free]\nrate = 10\n[tier gold]\nrate = 500\n"
+
+const web_with_defaults: List<Text> = [
+  "server = a:80 at pools.conf:2",
+  "default balance = round_robin at pools.conf:1",
+  "default retry_on = 503 at pools.conf:1",
+]
+
+const shop_as_written: List<Text> = [
+  "prefix = /shop at routes.conf:2",
+  "pool = web at routes.conf:3",
+]
+
+// Describes the settings of one section of the config in force.
+fn Watcher.settings_of(self, name: Str) -> List<Text> {
+  config = @current() else panic("a config has been applied")
+  section = config.sections.first_where(section => section.name == name) else panic("it's defined")
+  section.settings.map(setting => {
+    origin = if setting.is_default { "default " } else { "" }
+    "{origin}{setting.key} = {setting.value} at {setting.place}"
+  })
+}
+
+// Returns a watcher whose first config has three defaults. Its files add up to 109 bytes.
+fn watch_with_defaults(size_limit: SizeLimit = default_size_limit) -> Watcher {
+  Fs.write_file("conf/pools.conf", one_server)
+  Fs.write_file("conf/routes.conf", routes_file)
+  Fs.write_file("conf/tiers.conf", tiers_file)
+  kinds = kinds_with_defaults()
+  var watcher = Watcher.with_kinds("conf", router_rules, test_timing, size_limit, kinds)
+  :applied(config) = watcher.next() else panic("the files are valid")
+  expect config.summary() == "v1: web shop free gold"
+  expect watcher.current() == config
+  watcher
+}
+
+test "a config has its defaults, which count for nothing toward the size limit" {
+  watcher = watch_with_defaults(each(default_size_limit, 109))
+  expect watcher.settings_of("web") == web_with_defaults
+  expect watcher.settings_of("shop") == shop_as_written + ["default tier = free at routes.conf:1"]
+  expect watcher.settings_of("free") == ["rate = 10 at tiers.conf:2"]
+  expect watcher.settings_of("gold") == ["rate = 500 at tiers.conf:4"]
+}
+
+test "a written value stands in for the default, even an equal one, until it's removed" {
+  var watcher = watch_with_defaults()
+  for index, (line, expected) in [
+    ("tier = gold\n", "tier = gold at routes.conf:4"),
+    ("tier = free\n", "tier = free at routes.conf:4"),
+    ("", "default tier = free at routes.conf:1"),
+  ] {
+    Fs.write_file("conf/routes.conf", routes_file + line)
+    expect watcher.await_for(1m) == "v{index + 2}: web shop free gold"
+    expect watcher.settings_of("shop") == shop_as_written + [expected]
+  }
+}
+
+test "a default isn't added to the values of a key that may repeat" {
+  var watcher = watch_with_defaults()
+  Fs.write_file("conf/pools.conf", one_server + "retry_on = 502\nretry_on = 504\n")
+  expect watcher.await_for(1m) == "v2: web shop free gold"
+  expect watcher.settings_of("web") == [
+    "server = a:80 at pools.conf:2",
+    "retry_on = 502 at pools.conf:3",
+    "retry_on = 504 at pools.conf:4",
+    "default balance = round_robin at pools.conf:1",
+  ]
+}
+
+test "a default doesn't cover for an empty value or a misspelled key" {
+  var watcher = watch_with_defaults()
+  Fs.write_file("conf/pools.conf", one_server + "balance =\n")
+  watcher.expect_problems([
+    `pools.conf:3: key "balance" can't be "": expected "round_robin" or "least_busy"`,
+  ])
+
+  Fs.write_file("conf/pools.conf", one_server + "balanse = least_busy\n")
+  watcher.expect_problems([`pools.conf:3: key "balanse" of kind "pool" is unknown`])
+  expect watcher.settings_of("web") == web_with_defaults
+}
+
+test "each section gets just the defaults that it lacks, at its own header" {
+  var watcher = watch_with_defaults()
+  Fs.write_file("conf/pools.conf", one_server + "[pool api]\nbalance = least_busy\nserver = b:80\n")
+  expect watcher.await_for(1m) == "v2: web api shop free gold"
+  expect watcher.settings_of("web") == web_with_defaults
+  expect watcher.settings_of("api") == [
+    "balance = least_busy at pools.conf:4",
+    "server = b:80 at pools.conf:5",
+    "default retry_on = 503 at pools.conf:3",
+  ]
+}
+
+test "a default that names nothing is a broken reference, but only where it's used" {
+  var watcher = watch_with_defaults()
+  Fs.write_file("conf/tiers.conf", "[tier gold]\nrate = 500\n")
+  watcher.expect_problems([`routes.conf:1: tier "free" isn't defined`])
+
+  Fs.write_file("conf/routes.conf", routes_file + "tier = gold\n")
+  expect watcher.await_for(1m) == "v2: web shop gold"
+}
+
+test "a bad default is refused when the watcher is made" {
+  var kinds = kinds_with_defaults()
+  kinds[1].keys[2].default = "600"
+  expect watch_declared(kinds) fails :bad_default("pool", "retry_on")
+  kinds[0].keys[0].default = "/"
+  expect watch_declared(kinds) fails :required_with_default("route", "prefix")
 }
 
 // A mount on which one file has another inode when it's open than its name has.

@@ -2,6 +2,7 @@
 
 import ./breaches { Breach, find_breaches, fit, is_breach }
 import ./declarations { DeclaredKind, are_unambiguous }
+import ./defaults { add_defaults }
 import ./grammar
 import ./snapshot { File, Snapshot, TooLarge, Unreadable }
 import ./syntax { BadLine, Place, Section, Setting }
@@ -44,7 +45,7 @@ Problem is Shown {
   }
 }
 
-// The set may be applied only if it has no problems.
+// The set may be applied only if it has no problems. The sections have their defaults.
 pub data Checked { sections: List<Section>, problems: List<Problem> }
 
 // Lists the problems by file and then by line, after any missing kinds. `kinds` is none if the
@@ -109,15 +110,21 @@ pub fn check(
     bad_lines.append(parsed.bad_lines)
   }
 
+  // Only what's written can be a breach. But a default may be a reference, so the defaults go in
+  // before those are checked.
+  var breaches = List<Breach>()
+  if kinds is some(declared) {
+    if snapshot.tried_any_file() { breaches = find_breaches(sections, declared) }
+    add_defaults(edit sections, declared)
+  }
+
   var problems: List<Problem> = snapshot.unreadable.map(failure => :unreadable(failure))
   if snapshot.too_large is some(too_large) { problems.push(:too_large(too_large)) }
   if snapshot.files.is_empty() and problems.is_empty() { problems.push(:no_files) }
   problems.append(bad_lines.map(bad => :bad_line(bad)))
   problems.append(find_duplicates(sections).map(again => :duplicate(again)))
   problems.append(find_broken_references(sections, rules).map(broken => :broken_reference(broken)))
-  if kinds is some(declared) and snapshot.tried_any_file() {
-    for breach in take find_breaches(sections, declared) { problems.push(:breach(breach)) }
-  }
+  for breach in take breaches { problems.push(:breach(breach)) }
 
   // The sort is stable, so on one line the breaches stay last, and in their own order.
   problems.sort_by(problem => problem.position())
