@@ -1,7 +1,7 @@
 // Checks a set of config files as a whole.
 
 import ./breaches { Breach, find_breaches, fit, is_breach }
-import ./declarations { DeclaredKind, are_unambiguous }
+import ./declarations { DeclaredKind, are_unambiguous, quoted }
 import ./defaults { add_defaults }
 import ./grammar
 import ./snapshot { File, Snapshot, TooLarge, Unreadable }
@@ -29,7 +29,8 @@ pub type Problem =
 Problem is Shown {
   fn text(self) -> Text {
     match self {
-      :broken_reference(broken) => "{broken.place}: {broken.kind} \"{broken.name}\" isn't defined"
+      :broken_reference(broken) =>
+        "{broken.place}: {broken.kind} {quoted(broken.name)} isn't defined"
       :duplicate(again) =>
         "{again.place}: {again.kind} \"{again.name}\" is already defined at {again.first}"
       :bad_line(bad) => "{bad.place}: {bad.fault}"
@@ -266,11 +267,22 @@ fn find_broken_references(sections: [Section], rules: [ReferenceRule]) -> List<R
 fn references_in(section: Section, rules: [ReferenceRule]) -> List<Reference> {
   claim every reference: Reference { result.has(reference) == makes(section, reference, rules) }
 
-  section.settings.flat_map(setting => {
-    rules
-      .filter(rule => rule.from_kind == section.kind and rule.key == setting.key)
-      .map(rule => Reference { place: setting.place, kind: rule.to_kind, name: setting.value })
-  })
+  var references = List<Reference>()
+  for setting in section.settings {
+    for rule in rules {
+      if rule.from_kind != section.kind or rule.key != setting.key { continue }
+      reference = Reference { place: setting.place, kind: rule.to_kind, name: setting.value }
+
+      // A section's defaults all have one place, so two of them can make the same reference.
+      if setting.is_default {
+        references.push_unique(reference)
+      } else {
+        references.push(reference)
+      }
+    }
+  }
+
+  references
 }
 
 // A name with two definitions is ambiguous, as when a section is halfway through a move to another

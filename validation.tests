@@ -1,5 +1,5 @@
 import unicode
-import ./declarations { Allowed, DeclaredKey }
+import ./declarations { Allowed, DeclaredKey, optional_key }
 import ./snapshot { File }
 
 const route_rules: List<ReferenceRule> = [
@@ -144,6 +144,34 @@ test "no mixture of line ends hides a broken reference" {
   lines = ["# Routes", "[route shop]", "prefix = /", "pool = api"]
   text = lines.map(line => "{line}{each("\n", "\r\n", "\r", "\n\r")}").join("")
   expect messages([("a.conf", text)]) != []
+}
+
+// Declares routes whose keys all name tiers, and have these defaults.
+fn messages_with_defaults(text: Str, defaults: [(Str, Str)]) -> List<Text> {
+  keys = defaults.map(((key, value)) => DeclaredKey { ..optional_key(key), default: value })
+  rules = keys.map(key => ReferenceRule { from_kind: "route", key: key.name, to_kind: "tier" })
+  kinds: List<DeclaredKind> = [
+    DeclaredKind { name: "route", is_required: true, keys },
+    DeclaredKind { name: "tier", is_required: false, keys: [] },
+  ]
+
+  file = File { name: "a.conf", contents: copy text.bytes }
+  check(Snapshot { files: [file] }, rules, kinds).problems.map(problem => "{problem}")
+}
+
+test "defaults that name the same missing section are one problem in each section" {
+  defaults = [("day", "gold"), ("night", "free"), ("weekend", "gold")]
+  expect messages_with_defaults("[route shop]\nnight = gold\n[route blog]", defaults) == [
+    `a.conf:1: tier "gold" isn't defined`,
+    `a.conf:2: tier "gold" isn't defined`,
+    `a.conf:3: tier "gold" isn't defined`,
+    `a.conf:3: tier "free" isn't defined`,
+  ]
+}
+
+test "a default isn't trimmed to find its section, and its problem prints as one line" {
+  expect messages_with_defaults("[route shop]\n[tier free]", [("tier", "free\r\n")])
+    == [`a.conf:1: tier "free\r\n" isn't defined`]
 }
 
 // A kind, a key, a name and a value are each one of these, so that they often meet.
