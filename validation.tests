@@ -180,7 +180,16 @@ type Value = empty | word(Word) | one | two | zero_one
 type Line = header(Word, Word) | setting(Word, Value) | bad_header | garbled
 type DrawnFile = readable(List<Line>) | unreadable
 type Takes = text | a_or_b | zero_to_one
-type DrawnKey { name: Word, is_required: Bool, may_repeat: Bool, takes: Takes, refers_to: Word? }
+
+type DrawnKey {
+  name: Word,
+  is_required: Bool,
+  may_repeat: Bool,
+  takes: Takes,
+  default: Value?,
+  refers_to: Word?,
+}
+
 type DrawnKind { name: Word, is_required: Bool, keys: List<DrawnKey> }
 
 fn Value.written(self) -> Str {
@@ -236,6 +245,11 @@ fn first_header(files: [DrawnFile], kind: Word, is_name: fn(Str) -> Bool) -> Pla
 fn starts_section(line: Line) -> Bool { line is :header(_, _) | :bad_header }
 fn sets(line: Line, key: Word) -> Bool { line is :setting(its_key, _) and its_key == key }
 
+fn body_below(lines: [Line], header: Int) -> [Line] {
+  below = lines[header + 1..]
+  below[..below.find_where(starts_section) else below.size]
+}
+
 // Works out from NOTES.md what's wrong with one line, with no parsing and no sorting.
 fn judge_line(
   files: [DrawnFile],
@@ -255,8 +269,17 @@ fn judge_line(
 
       declared = kinds.first_where(other => other.name == kind)
         else return problems + [:breach(:unknown_kind(place, kind.name))]
-      below = lines[at + 1..]
-      body = below[..below.find_where(starts_section) else below.size]
+      body = body_below(lines, at)
+      for key in declared.keys {
+        if key.default is some(value)
+            and key.refers_to is some(to)
+            and not body.any(line => sets(line, key.name))
+            and first_header(files, to, other => other == value.written()) is none {
+          broken = Reference { place, kind: to.name, name: value.written() }
+          problems.push_unique(:broken_reference(broken))
+        }
+      }
+
       for key in declared.keys {
         if key.is_required and not body.any(line => sets(line, key.name)) {
           problems.push(:breach(:missing_key(place, kind.name, key.name.name)))
@@ -308,6 +331,46 @@ fn judge(files: [DrawnFile], kinds: [DrawnKind]) -> List<Problem> {
   problems
 }
 
+// Works out from NOTES.md the settings of the section whose header is at `header`.
+fn expected_settings(lines: [Line], header: Place, keys: [DrawnKey]) -> List<Setting> {
+  body = body_below(lines, header.line - 1)
+  var settings = List<Setting>()
+  for offset, line in body {
+    :setting(key, value) = line else continue
+    place = Place { file: header.file, line: header.line + 1 + offset }
+    settings.push(Setting { key: key.name, value: value.written(), place })
+  }
+
+  for key in keys {
+    if key.default is some(value) and not body.any(line => sets(line, key.name)) {
+      settings.push(Setting {
+        key: key.name.name,
+        value: value.written(),
+        place: header,
+        is_default: true,
+      })
+    }
+  }
+
+  settings
+}
+
+fn expected_sections(files: [DrawnFile], kinds: [DrawnKind]) -> List<Section> {
+  var sections = List<Section>()
+  for index, file in files {
+    :readable(lines) = file else continue
+    for at, line in lines {
+      :header(kind, name) = line else continue
+      place = Place { file: file_name(index), line: at + 1 }
+      keys = kinds.filter(other => other.name == kind).flat_map(declared => copy declared.keys)
+      settings = expected_settings(lines, place, keys)
+      sections.push(Section { kind: kind.name, name: name.name, place, settings })
+    }
+  }
+
+  sections
+}
+
 // Leaves out what making a watcher would refuse.
 fn without_mistakes(drawn: [DrawnKind]) -> List<DrawnKind> {
   var kinds = Map.of(drawn, kind => (kind.name, copy kind)).values()
@@ -315,6 +378,9 @@ fn without_mistakes(drawn: [DrawnKind]) -> List<DrawnKind> {
     kind.keys = Map.of(kind.keys, key => (key.name, copy key)).values()
     for edit key in kind.keys {
       if not drawn.any(other => other.name == key.refers_to) { key.refers_to = none }
+      if key.default is some(value) and (key.is_required or not key.takes.has(value)) {
+        key.default = none
+      }
     }
   }
 
@@ -337,8 +403,15 @@ fn check_drawn(files: [DrawnFile], kinds: [DrawnKind]) -> Checked {
   var declared = List<DeclaredKind>(), rules = List<ReferenceRule>()
   for kind in kinds {
     var keys = List<DeclaredKey>()
-    for DrawnKey { name, is_required, may_repeat, takes, refers_to } in kind.keys {
-      keys.push(DeclaredKey { name: name.name, is_required, may_repeat, allowed: takes.allowed() })
+    for DrawnKey { name, is_required, may_repeat, takes, default, refers_to } in kind.keys {
+      keys.push(DeclaredKey {
+        name: name.name,
+        is_required,
+        may_repeat,
+        allowed: takes.allowed(),
+        default: default.map(value => copy value.written()),
+      })
+
       if refers_to is some(to) {
         rules.push(ReferenceRule { from_kind: kind.name.name, key: name.name, to_kind: to.name })
       }
@@ -358,4 +431,26 @@ test "with any declarations, the problems and their order agree with a plain mod
 ) {
   kinds = without_mistakes([first_kind] + other_kinds)
   expect check_drawn(files, kinds).problems == judge(files, kinds)
+}
+
+// The test above seldom draws a section with two defaults, so here every key has one.
+test "with any defaults, the sections and the problems agree with a plain model" (
+  lines: List<Line>,
+  drawn_keys: List<(Word, Word, Bool, Word?)>,
+) {
+  keys = drawn_keys.map(((name, value, may_repeat, refers_to)) => DrawnKey {
+    name,
+    is_required: false,
+    may_repeat,
+    takes: :text,
+    default: :word(value),
+    refers_to,
+  })
+
+  kinds =
+    without_mistakes([Word.a, Word.b].map(name => DrawnKind { name, is_required: false, keys }))
+  files = [DrawnFile.readable(lines)]
+  checked = check_drawn(files, kinds)
+  expect checked.sections == expected_sections(files, kinds)
+  expect checked.problems == judge(files, kinds)
 }
