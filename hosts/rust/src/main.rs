@@ -47,7 +47,7 @@ fn kinds() -> [DeclaredKind; 3] {
     let route_keys = vec![
         DeclaredKey { may_repeat: true, ..key("prefix") },
         DeclaredKey { may_repeat: true, ..key("pool") },
-        DeclaredKey { is_required: false, ..key("tier") },
+        DeclaredKey { is_required: false, default: Some("free".into()), ..key("tier") },
     ];
     let pool_keys = vec![DeclaredKey { may_repeat: true, ..key("server") }];
     [

@@ -55,6 +55,15 @@ fn requests_use_the_last_good_config() {
     assert_eq!(next_line(), "applied version 2");
     assert_eq!(ask("/checkout"), "/checkout -> [10.0.2.1:443] at [500/s]");
 
+    folder.save("routes.conf", &ROUTES.replace("tier = gold", ""));
+    assert_eq!(next_line(), "applied version 3");
+    assert_eq!(ask("/checkout"), "/checkout -> [10.0.1.1:443] at [10/s]");
+
+    folder.save("tiers.conf", &TIERS.replace("free", "basic"));
+    assert_eq!(next_line(), r#"rejected: routes.conf:5: tier "free" isn't defined"#);
+    assert_eq!(next_line(), r#"rejected: routes.conf:7: tier "free" isn't defined"#);
+    assert_eq!(ask("/checkout"), "/checkout -> [10.0.1.1:443] at [10/s]");
+
     drop(requests);
     assert!(router.wait().unwrap().success());
 }

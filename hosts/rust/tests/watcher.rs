@@ -12,7 +12,7 @@ use std::time::{Duration, Instant};
 use std::{env, fs, process::Command, thread};
 use stet_hotconfig::{
     stet, Allowed, BadDeclaration, Breach, Config, DeclaredKey, DeclaredKind, Place, Problem,
-    ReferenceRule, Timing, Update, Watcher, WatcherWithKindsFailure, DEFAULT_SIZE_LIMIT,
+    ReferenceRule, Setting, Timing, Update, Watcher, WatcherWithKindsFailure, DEFAULT_SIZE_LIMIT,
 };
 
 const QUIET: Duration = Duration::from_millis(30);
@@ -351,6 +351,38 @@ fn a_long_section_is_checked_in_full() {
     let started = Instant::now();
     assert_eq!(rejected(&mut watcher).len(), SETTINGS - 1);
     assert!(started.elapsed() < PATIENCE);
+}
+
+/// The files nearly fill the size limit, and their defaults would take them far over it.
+#[test]
+fn every_section_of_a_large_set_gets_its_default() {
+    const ROUTES: usize = 550_000;
+    let folder = Folder::new("defaults");
+    let pool = DeclaredKey {
+        name: "pool".into(),
+        is_required: false,
+        may_repeat: false,
+        allowed: Allowed::Text,
+        default: Some("web".into()),
+    };
+    let kinds = [
+        DeclaredKind { name: "route".into(), is_required: true, keys: vec![pool] },
+        DeclaredKind { name: "pool".into(), is_required: false, keys: vec![] },
+    ];
+    let path = folder.path.to_str().unwrap();
+    let mut watcher =
+        Watcher::with_kinds(path, &rules(), &timing(), DEFAULT_SIZE_LIMIT, &kinds).unwrap();
+    folder.save("a.conf", &(1..=ROUTES).map(|n| format!("[route {n}]\n")).collect::<String>());
+    assert_eq!(rejected(&mut watcher).len(), ROUTES);
+
+    folder.save("b.conf", "[route shop]\npool = web\n[pool web]\n");
+    let setting = |file: &str, line, is_default| {
+        let place = Place { file: file.into(), line };
+        Setting { key: "pool".into(), value: "web".into(), place, is_default }
+    };
+    let expected = (1..=ROUTES).map(|line| setting("a.conf", line, true));
+    let found = applied(&mut watcher).sections.into_iter().flat_map(|section| section.settings);
+    assert!(found.eq(expected.chain([setting("b.conf", 2, false)])));
 }
 
 /// The tests share one working directory, so those that change it take turns.
