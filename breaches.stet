@@ -151,7 +151,7 @@ spec fn is_at_setting(breach: Breach, setting: Setting, first: Size?, kind: Decl
   }
 }
 
-spec fn sets(settings: [Setting], key: Str) -> Bool {
+pub spec fn sets(settings: [Setting], key: Str) -> Bool {
   any setting in settings { setting.key == key }
 }
 

@@ -165,9 +165,13 @@ spec fn DeclaredKind.is_sound(self) -> Bool {
         :number(lower, upper) => lower <= upper
       }
     }
-    and every key in @keys {
-      if key.default is some(value) { not key.is_required and key.allowed.allows(value) }
-    }
+    and @has_sound_defaults()
+}
+
+pub spec fn DeclaredKind.has_sound_defaults(self) -> Bool {
+  every key in @keys {
+    if key.default is some(value) { not key.is_required and key.allowed.allows(value) }
+  }
 }
 
 pub spec fn declares(kinds: [DeclaredKind], name: Str) -> Bool {

@@ -69,6 +69,7 @@ pub spec fn is_section_of(section: Section, file: Str, lines: [List<u8>], until:
       == setting_lines(lines, section.place.line, until)
     and every setting in section.settings {
       setting.place.file == file
+        and not setting.is_default
         and meaning_at(lines, setting.place.line)
           == :setting(setting.key.bytes, setting.value.bytes)
     }

@@ -3,11 +3,14 @@
 
 import system
 import ./declarations { BadDeclaration, DeclaredKind, are_sound, check_declarations, is_mistake }
+import ./defaults { as_written }
 import ./folder { ConfigFolder, NoWorkingDirectory, RealFolder, make_absolute }
 import ./poller { Poller, SizeLimit, Timing }
 import ./snapshot { Snapshot }
 import ./syntax { Section }
-import ./validation { Checked, Problem, ReferenceRule, all_references_resolve, fit_if_declared }
+import ./validation {
+  Checked, Problem, ReferenceRule, all_references_resolve, fit_if_declared, have_their_defaults,
+}
 
 // The bytes that the files may add up to, unless the server gives another limit.
 export const default_size_limit: SizeLimit = 8 << 20
@@ -31,6 +34,7 @@ pub unique type Watcher {
 }
   claim if @in_force is some(config) { all_references_resolve(config.sections, @rules) }
   claim if @in_force is some(config) { fit_if_declared(config.sections, @kinds) }
+  claim if @in_force is some(config) { have_their_defaults(config.sections, @kinds) }
   claim if @kinds is some(kinds) { are_sound(kinds, @rules) }
   claim every method { @kinds == old @kinds }
   claim every method { @rules == old @rules and @version() >= (old self).version() }
@@ -122,6 +126,7 @@ export fn Watcher.next(edit self) waits -> Update fails NoAnswer {
   claim if succeeds and result is :applied(config) {
     all_references_resolve(config.sections, @rules)
       and fit_if_declared(config.sections, @kinds)
+      and have_their_defaults(config.sections, @kinds)
       and config.version == (old self).version() + 1
       and @in_force == config
   } else {
@@ -133,12 +138,13 @@ export fn Watcher.next(edit self) waits -> Update fails NoAnswer {
     last Poller.next returned read and is_verdict(result, validation.check(read, @rules, @kinds))
   }
 
-  // An applied config is all that those files say, and nothing else. They're within the limit.
+  // Apart from its defaults, an applied config is all that those files say, and nothing else.
+  // They're within the limit.
   claim if succeeds and result is :applied(config) {
     last Poller.next returned read
       and read.unreadable.is_empty()
       and read.too_large is none
-      and validation.are_sections_of(config.sections, read.files)
+      and validation.are_sections_of(as_written(config.sections), read.files)
       and read.bytes_held() <= @poller.size_limit
   }
 

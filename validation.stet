@@ -1,8 +1,11 @@
 // Checks a set of config files as a whole.
 
 import ./breaches { Breach, find_breaches, fit, is_breach }
-import ./declarations { DeclaredKind, are_unambiguous, quoted }
-import ./defaults { add_defaults }
+import ./declarations { DeclaredKind, are_sound, quoted }
+import ./defaults {
+  add_defaults, are_filled_in, as_written, defaults_stand_alone, have_no_defaults,
+  lack_no_defaulted_key,
+}
 import ./grammar
 import ./snapshot { File, Snapshot, TooLarge, Unreadable }
 import ./syntax { BadLine, Place, Section, Setting }
@@ -56,7 +59,7 @@ pub fn check(
   rules: [ReferenceRule],
   kinds: List<DeclaredKind>? = none,
 ) -> Checked {
-  proved require if kinds is some(declared) { are_unambiguous(declared) }
+  proved require if kinds is some(declared) { are_sound(declared, rules) }
 
   // Every broken reference is reported, and nothing else is reported as one.
   claim every reference: Reference {
@@ -65,10 +68,13 @@ pub fn check(
   }
 
   claim if result.problems.is_empty() {
-    all_references_resolve(result.sections, rules) and snapshot.unreadable.is_empty()
+    all_references_resolve(result.sections, rules)
+      and fit_if_declared(result.sections, kinds)
+      and snapshot.unreadable.is_empty()
   }
 
-  claim are_sections_of(result.sections, snapshot.files)
+  claim are_sections_of(as_written(result.sections), snapshot.files)
+  claim have_their_defaults(result.sections, kinds)
 
   // Every other problem is reported too, and none is made up.
   claim every bad: BadLine {
@@ -95,16 +101,19 @@ pub fn check(
     result.problems.has(:breach(breach))
       == (kinds is some(declared)
         and has_config_file(snapshot)
-        and is_breach(breach, result.sections, declared))
+        and is_breach(breach, as_written(result.sections), declared))
   }
 
   // Good files are never turned away, and no name in an accepted set has two meanings.
   claim result.problems.is_empty()
-    == (is_valid(snapshot, result.sections, rules) and fit_if_declared(result.sections, kinds))
+    == (is_valid(snapshot, result.sections, rules)
+      and fit_if_declared(as_written(result.sections), kinds))
 
   var sections = List<Section>(), bad_lines = List<BadLine>()
   for index, file in snapshot.files {
     invariant every bad: BadLine { bad_lines.has(bad) == is_bad(bad, snapshot.files[..index]) }
+    invariant are_sections_of(sections, snapshot.files[..index])
+    invariant have_no_defaults(sections)
 
     parsed = syntax.parse(file.name, file.contents)
     sections.append(parsed.sections)
@@ -160,6 +169,13 @@ pub spec fn all_references_resolve(sections: [Section], rules: [ReferenceRule]) 
 
 pub spec fn fit_if_declared(sections: [Section], kinds: List<DeclaredKind>?) -> Bool {
   if kinds is some(declared) { fit(sections, declared) }
+}
+
+pub spec fn have_their_defaults(sections: [Section], kinds: List<DeclaredKind>?) -> Bool {
+  declared = kinds else return have_no_defaults(sections)
+  are_filled_in(sections, declared)
+    and lack_no_defaulted_key(sections, declared)
+    and defaults_stand_alone(sections)
 }
 
 spec fn has_config_file(snapshot: Snapshot) -> Bool {
