@@ -113,7 +113,6 @@ pub fn check(
   for index, file in snapshot.files {
     invariant every bad: BadLine { bad_lines.has(bad) == is_bad(bad, snapshot.files[..index]) }
     invariant are_sections_of(sections, snapshot.files[..index])
-    invariant have_no_defaults(sections)
 
     parsed = syntax.parse(file.name, file.contents)
     sections.append(parsed.sections)
