@@ -20,6 +20,11 @@ The router declares its kinds and keys, so a typo doesn't go live either. Change
     rejected: routes.conf:7: key "pool" of kind "route" is missing
     rejected: routes.conf:9: key "pol" of kind "route" is unknown
 
+A route's `tier` has the default `free`. Mend the typo, delete the line `tier = gold`, and type `/checkout` again:
+
+    applied version 3
+    /checkout -> [10.0.1.1:443] at [10/s]
+
 ## The files
 The set is every `*.conf` file directly in the folder, apart from hidden ones. Each has `[kind name]` sections, `key = value` settings and whole-line `#` comments.
 
@@ -68,7 +73,13 @@ List every kind of section that your server understands, with its keys, and make
 use stet_hotconfig::{Allowed, DeclaredKey, DeclaredKind, DEFAULT_SIZE_LIMIT};
 
 fn make_watcher(rules: &[ReferenceRule]) -> Result<Watcher, Box<dyn std::error::Error>> {
-    let key = |name: &str, allowed| DeclaredKey { name: name.into(), is_required: true, may_repeat: false, allowed };
+    let key = |name: &str, allowed| DeclaredKey {
+        name: name.into(),
+        is_required: true,
+        may_repeat: false,
+        allowed,
+        default: None,
+    };
     let route = DeclaredKind {
         name: "route".into(),
         is_required: true, // The set needs at least one route.
@@ -80,7 +91,8 @@ fn make_watcher(rules: &[ReferenceRule]) -> Result<Watcher, Box<dyn std::error::
         is_required: false,
         keys: vec![
             DeclaredKey { may_repeat: true, ..key("server", Allowed::Text) },
-            DeclaredKey { is_required: false, ..key("balance", balance) },
+            // A pool that doesn't set `balance` gets `round_robin`.
+            DeclaredKey { is_required: false, default: Some("round_robin".into()), ..key("balance", balance) },
             key("connections", Allowed::Number { lower: 1, upper: 10_000 }),
         ],
     };
@@ -93,15 +105,29 @@ fn make_watcher(rules: &[ReferenceRule]) -> Result<Watcher, Box<dyn std::error::
 - `with_kinds` fails with a `BadDeclaration` that names the culprit if the declarations make no sense, as when a reference rule names a kind or key that they lack.
 - Valid files cost about the same as with no declarations, but a rejection can cost more. 8 MiB of nothing but repeated keys with bad values took about 5 s and 3 GB. Each `BadValue` has its own copy of the key's words, so 200,000 of them took 7 s and 5.7 GB with a list of 250. If a list is that long, lower the size limit.
 
+## Defaults
+Give an optional key a `default`, as `balance` has above, and your server needs no fallback of its own. With that declaration, the `[pool payments]` above arrives with two settings:
+
+| `key` | `value` | `place` | `is_default` |
+|-|-|-|-|
+| `server` | `10.0.1.1:443` | its own line | `false` |
+| `balance` | `round_robin` | the header's line | `true` |
+
+- A section that sets the key gets no default for it, even if the key may repeat. `balance =` is still a bad value.
+- If the key is a reference, so is its default. In the toy router, a route with no `tier` needs a `[tier free]`, or the set is rejected with a broken reference at the route's header.
+- `with_kinds` fails if a required key has a default, or a default isn't a value that its key takes.
+- Defaults count for nothing toward the size limit, but each section has its own copies. 8 MiB of bare headers took about 0.5 s and 330 MB with no defaults, 1.1 s and 820 MB with one, and 4.4 s and 3.8 GB with ten. If a kind has many, lower the size limit.
+
 ## What's proved
 The proofs take the system's answers as given: the folder's names, each file's metadata and bytes, and the clock.
 
 **What's applied**
-- An applied config defines every name that it refers to, in a section of the right kind, and none twice.
+- An applied config defines every name that it refers to, even by a default, in a section of the right kind, and none twice.
 - It fits the declarations, if there are any. It has every required kind and key, no undeclared one, no repeat of a key that may not repeat, and only allowed values.
-- It has just the sections and settings that are written in the files that were read, in order, each with its file and line. grammar.stet says what a line means, and shares no code with the parser.
+- Apart from defaults, it has just the sections and settings that are written in the files that were read, in order, each with its file and line. grammar.stet says what a line means, and shares no code with the parser.
 - Those are all the config files that the scan listed, even empty ones, each with the bytes that a read of its whole size gave. If one can't be read, the set is rejected.
 - Once it had been read, each was still the very file that the scan saw, with the same size and times. So a link that's swapped and swapped back can't slip in another file.
+- Each section has every key that has a default in its kind, and a key that has its default has no other value. The defaults are just those of the keys that the section doesn't set. They follow its written settings in the order declared, with the values as given and the header's file and line, and only they are marked as defaults.
 - If a set is within the size limit, a rejection lists every broken reference, duplicate section and bad line, with its file and line, every unreadable file, with its reason, and every breach of the declarations. It lists nothing else. If the folder is unreadable or has no config files, it says only that. A set with none of those faults is applied.
 - A set is called too large if its listed sizes add up to more than the limit, and only then. It isn't read, and its rejection gives nothing but the total, the limit and the first of the largest files. No applied set is over the limit.
 - Each applied config's version is one more than the last, and `current` returns that config until the next is applied. A rejected set or a canceled call leaves it in force.
@@ -129,7 +155,7 @@ The proofs take the system's answers as given: the folder's names, each file's m
 - That `next` keeps polling at the poll interval until it has an update or is canceled, and that dropping it loses nothing and causes no extra scans.
 - So, over many calls, that a newer version never has older contents, and that the last edit always arrives, once. Those are tried against a plain model, with saves and cancels at generated times, with simulated disk faults, and from Rust with a second thread editing real files.
 - That a file which seems to change during every read is reported after the third, once. That's tried against a plain model, and on an imitation of such a mount, but not on a real one.
-- The order and wording of a rejection's problems, and that none is repeated. With declarations, the whole list is compared with a plain model's, on generated files and declarations.
-- That a very long section is checked in good time. That's tried from Rust, with 900,000 settings.
+- The order and wording of a rejection's problems, and that none is repeated. With declarations, the whole list is compared with a plain model's, on generated files, declarations and defaults.
+- That a very long section is checked in good time. That's tried from Rust, with 900,000 settings, and so is giving defaults to 550,000 sections.
 - That no invisible character or odd line end hides a broken reference.
 - That a pipe with a config file's name doesn't hang the watcher, and that Rust gets the values that the library returned.
