@@ -93,7 +93,7 @@ fn make_watcher(rules: &[ReferenceRule]) -> Result<Watcher, Box<dyn std::error::
             DeclaredKey { may_repeat: true, ..key("server", Allowed::Text) },
             // A pool that doesn't set `balance` gets `round_robin`.
             DeclaredKey { is_required: false, default: Some("round_robin".into()), ..key("balance", balance) },
-            key("connections", Allowed::Number { lower: 1, upper: 10_000 }),
+            DeclaredKey { is_required: false, ..key("connections", Allowed::Number { lower: 1, upper: 10_000 }) },
         ],
     };
     Ok(Watcher::with_kinds("conf", rules, &Timing::default(), DEFAULT_SIZE_LIMIT, &[route, pool])?)
