@@ -119,32 +119,36 @@ Give an optional key a `default`, as `balance` has above, and your server needs 
 - Defaults count for nothing toward the size limit, but each section has its own copies. 8 MiB of bare headers took about 0.5 s and 330 MB with no defaults, 1.1 s and 820 MB with one, and 4.4 s and 3.8 GB with ten. If a kind has many, lower the size limit.
 
 ## What's proved
-The proofs take the system's answers as given: the folder's names, each file's metadata and bytes, and the clock.
+The proofs take the system's answers as given: the folder's names, each file's metadata and bytes, and the clock. So they can't tell a finished file from one that was cut short. They don't cover running out of memory, which loses the watcher and its config.
+
+A *scan* lists the config files with their sizes and times, and a *reading* reads them all. Scans happen only while `next` is awaited, and a change counts only if a scan or a reading sees it.
 
 **What's applied**
-- An applied config defines every name that it refers to, even by a default, in a section of the right kind, and none twice.
+- An applied config defines every name that it refers to, even by a default, in a section of the right kind, and none twice. A setting is a reference only if one of your rules has its kind and key, spelled exactly.
 - It fits the declarations, if there are any. It has every required kind and key, no undeclared one, no repeat of a key that may not repeat, and only allowed values.
 - Apart from defaults, it has just the sections and settings that are written in the files that were read, in order, each with its file and line. grammar.stet says what a line means, and shares no code with the parser.
-- Those are all the config files that the scan listed, even empty ones, each with the bytes that a read of its whole size gave. If one can't be read, the set is rejected.
-- Once it had been read, each was still the very file that the scan saw, with the same size and times. So a link that's swapped and swapped back can't slip in another file.
+- Those are all the config files that the scan listed, even empty ones, each read up to the size that the scan saw. If one can't be read, the set is rejected.
+- Once it had been read, each file was still the very file that the scan saw, with the same size and times. So a link that's swapped and swapped back can't slip in another file.
 - Each section has every key that has a default in its kind, and a key that has its default has no other value. The defaults are just those of the keys that the section doesn't set. They follow its written settings in the order declared, with the values as given and the header's file and line, and only they are marked as defaults.
 - If a set is within the size limit, a rejection lists every broken reference, duplicate section and bad line, with its file and line, every unreadable file, with its reason, and every breach of the declarations. It lists nothing else. If the folder is unreadable or has no config files, it says only that. A set with none of those faults is applied.
+- That list takes nothing from an unreadable file, or from a section whose header is bad. So their broken references show only once they're mended, and until then their names count as undefined.
 - A set is called too large if its listed sizes add up to more than the limit, and only then. It isn't read, and its rejection gives nothing but the total, the limit and the first of the largest files. No applied set is over the limit.
 - Each applied config's version is one more than the last, and `current` returns that config until the next is applied. A rejected set or a canceled call leaves it in force.
 - Declarations are refused just when they have one of the mistakes that NOTES.md lists, and the mistake that's given is one that they have. A watcher's declarations never change.
 
 **When files are read**
-- A scan lists every config file, with the size, times, device and inode that the system gave for it. Anything but a regular file has size 0.
+- A scan lists every config file, with the size, times, device and inode that the system gave for it. Anything but a regular file has size 0. If a file can't be looked up, the scan has only the reason, so pointing a broken link at another missing file isn't seen as a change.
 - One reading asks the system for no more bytes than the limit, even if the files have grown since the scan.
 - Files are read only after a run of scans that all saw the same, with a full quiet interval by the clock between the end of the first and the start of the last.
 - What was read is used only if the next scan saw the same as the one before. Otherwise the wait starts again.
-- A reading in which a read reported a change is never applied. The first two in a row start the wait again. In any later one, each such file is unreadable, until a scan sees a change or a reading meets none.
-- A poll that finds the folder quiet reads it, unless it's too large or that state has already been reported. A failed read is tried again after another wait.
-- Once the next scan confirms what was read, the server gets it, unless its last update was for the same files with the same failures. These last two are proved of each poll, and don't say that another poll will come.
+- If a file seems to change while it's being read, that reading is never applied. The first two times in a row, the wait starts again. From the third, the file counts as unreadable. The count starts again when a scan sees a change, or a reading meets none.
+- When a scan finds the folder quiet, the files are read, unless they're too large or have already been reported as they are. A failed read is tried again after another wait.
+- Once the next scan confirms what was read, the server gets it, unless its last update was for the same files with the same failures. That the scans keep coming is only tested.
 
 **What it touches**
 - The watcher lists only the folder that it was given, and looks up and opens only names in that folder. The compiler checks that it never writes.
-- The folder's path never changes. A relative one is joined to the working directory that the system gave when the watcher was made, and with sound declarations, or none, making it fails only if the system gave no directory.
+- The folder's path never changes. A relative one is joined to the working directory as it was when the watcher was made.
+- With valid arguments and declarations, making a watcher fails only if the path is relative and the working directory can't be found.
 
 ## What's checked at run time
 - That a link doesn't lead out of the folder, on each lookup and read. Tests try links that do.
@@ -157,5 +161,5 @@ The proofs take the system's answers as given: the folder's names, each file's m
 - That a file which seems to change during every read is reported after the third, once. That's tried against a plain model, and on an imitation of such a mount, but not on a real one.
 - The order and wording of a rejection's problems, and that none is repeated. With declarations, the whole list is compared with a plain model's, on generated files, declarations and defaults.
 - That a very long section is checked in good time. That's tried from Rust, with 900,000 settings, and so is giving defaults to 550,000 sections.
-- That no invisible character or odd line end hides a broken reference.
+- That a stray CR, or a character that Unicode classes as a space, a control or invisible, doesn't hide a broken reference. A Braille blank (U+2800) in a kind or key still can, if you have no declarations. So can U+2028 or U+0085 in place of a line end.
 - That a pipe with a config file's name doesn't hang the watcher, and that Rust gets the values that the library returned.
