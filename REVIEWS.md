@@ -41,3 +41,37 @@ These follow the rules as written, but could hurt a user.
 - **The size limit bounds memory only loosely.** At 8 MiB, valid files of very short settings took 1.2 GB, where README.md gives 330 MB. Bad lines in a file with a 255-byte name took 5.3 GB, where it gives 1.3 GB. Bare headers that each lack ten required keys took 3.4 GB.
 - **Rule 2 has a second exception.** `"[route x\nprefix = /x\npool = nope\n"` is rejected for its header alone, and the broken reference shows only once that's mended. NOTES.md says so further down, but rule 2 calls the size limit the one exception.
 - **Two known limits are as NOTES.md says.** A second write through a memory mapping was never seen, and with no declarations `Pool = api` was applied.
+
+## 2027-01-07, at 95f4c4d
+The code is as the review above found it, so its open bugs stand. I called a release build from Rust, ran the toy router, and looked where that review didn't:
+- file and folder permissions, a file under a lease, and injected system errors, such as EIO, ESTALE, no `openat2` and no new threads
+- the server around the watcher: signals, small stacks, panics, threads that end, a memory limit, and long gaps between calls
+- absolute links, chains of links, a folder inside another, and deploys by `sed`, `git`, `tar` and `cp`
+- files that were joined, padded with zeros, saved as UTF-16, or had a header commented out
+- intervals from 1 µs to the largest, extreme file times, a 4 GiB file, 900,000 duplicates, and up to 40,000 declared keys or kinds
+- 4,500 sets built from a known answer, with generated declarations and defaults. All matched, and 1,380 of them were applied
+
+No config was applied with a broken reference, a breach or a wrong default. I didn't try a real network or FUSE mount.
+
+### Bugs
+Unless it says otherwise, the watcher has no declarations, and a route's `pool` names a pool. Texts are written as in Rust.
+
+1. **A passing shortage of threads loses the watcher and its config.** Get version 1, and don't call `next` for 0.5 s. Then call it while no thread can be started, as at a container's limit on tasks. I imitated that by having `clone` fail with EAGAIN, for that one call.
+   - Right: version 1 stays in force, and a later call carries on, as it does after a shortage of file descriptors. The comment on `next` says that it fails only if it's canceled, and README.md names only running out of memory as a way to lose the watcher.
+   - Seen: `next` fails with `Aborted`. Once threads can be started again, `next` and `current` still fail with `the handle was lost`. A new watcher works, but counts from version 1 again. A watcher's very first call fails in the same way.
+2. **An invisible character before a header gets good lines blamed.** In the sample's routes.conf, put U+FEFF or U+00A0 before `[route checkout]`, on line 7, and run the router. The first is what `cat` leaves when it joins files that have byte order marks.
+   - Right: one problem, at line 7, as when that header lacks its `]`. NOTES.md says that settings below a bad header aren't checked.
+   - Seen: ``routes.conf:7: expected `key = value` ``, for a line that looks like a perfect header, and then `routes.conf:10: key "tier" is already set on line 5`, which is in another route. An operator who trusts that deletes a good line. Likewise `"[route a]\n\u{a0}[tier t]\npool = nope\n"` has a broken reference at line 3, though a tier's `pool` isn't one.
+3. **A link that stays inside the folder is refused, depending on how the folder was named.** `/app/current` is a link to `r1`. That has the file `p.v1`, and `p.conf`, which is a link to `/app/current/p.v1`. From `/app/bin`, watch `../current`.
+   - Right: it's applied, as it is if the same folder is named `/app/current`, or `current` from `/app`. NOTES.md says that a link is followed if it stays inside the folder.
+   - Seen: `p.conf can't be read: access is denied`. So it is for `/app/bin/../current`, and for `.` from `/app/current`.
+
+### For the owner to decide
+These follow the rules as written, but could hurt a user.
+- **Commenting out a header gives its settings to the section above.** In the sample's routes.conf, put `#` before `[route checkout]` and delete its `tier`. That's applied, and `/` then goes to the payments server too. Declarations catch it only if a key is unknown there or may not repeat.
+- **A server that starts in a release link never sees the next release.** With `current` as its working directory, it watched `conf`. Pointing `current` at another release got no answer, until the old one was deleted and the folder was called missing. A watcher on the absolute path of `current/conf` got the new release.
+- **After a gap between calls, files can be read with no quiet at all.** A scan saw `routes.conf` renamed away, as an editor does while it saves, and the call was dropped. The file came back, and 2 s later it was renamed away again. The next call applied the set without its routes in under 1 ms, though the quiet interval was 1 s. README.md says that a change counts only if it's seen, but rule 3 has no such exception.
+- **A file under a write lease blocks the thread for 45 s.** File servers take such leases for their clients. While the holder didn't answer, `next` neither returned nor yielded, so a 0.4 s timeout around it didn't fire until the system broke the lease.
+- **A value may hold control characters, or nothing that shows.** With the last 6 bytes of the sample's pools.conf turned to zeros, as a crash can leave them, the router sent `/checkout` to `"10.0.1.\0\0\0\0\0\0"`. A lone U+200B passes as text that isn't empty. Problems print such values raw, so an escape sequence reaches the operator's terminal, and `pool = web` followed by U+200B is reported as `pool "web" isn't defined`, to all appearances.
+- **A waker that panics silences every watcher in the process.** The panic is the server's fault, and it's printed. But from then on no waiting call was woken, even on a new watcher.
+- **Very large declarations are slow.** 100,000 sections took 0.7 s with 1,000 kinds, and 30 s with 40,000. A section of 900,000 settings took 25 s with 500 keys that are references and have defaults.
