@@ -3,67 +3,97 @@ mod common;
 
 use common::Folder;
 use std::io::{BufRead, BufReader, Write};
-use std::process::{Command, Stdio};
+use std::process::{Child, Command, Stdio};
 use std::{sync::mpsc, thread, time::Duration};
 
 const POOLS: &str = include_str!("../conf/pools.conf");
 const ROUTES: &str = include_str!("../conf/routes.conf");
 const TIERS: &str = include_str!("../conf/tiers.conf");
 
-#[test]
-fn requests_use_the_last_good_config() {
-    let folder = Folder::new("router");
+fn sample(test: &str) -> Folder {
+    let folder = Folder::new(test);
     folder.save("pools.conf", POOLS);
     folder.save("routes.conf", ROUTES);
     folder.save("tiers.conf", TIERS);
+    folder
+}
 
-    let mut router = Command::new(env!("CARGO_BIN_EXE_router"))
-        .arg(&folder.path)
-        .stdin(Stdio::piped())
-        .stdout(Stdio::piped())
-        .spawn()
-        .unwrap();
-    let mut requests = router.stdin.take().unwrap();
-    let output = BufReader::new(router.stdout.take().unwrap());
-    let (sender, lines) = mpsc::channel();
-    thread::spawn(move || output.lines().try_for_each(|line| sender.send(line.unwrap())));
-    let next_line = || lines.recv_timeout(Duration::from_secs(60)).unwrap();
-    let mut ask = |path| {
-        writeln!(requests, "{path}").unwrap();
-        next_line()
-    };
+struct Router {
+    process: Child,
+    lines: mpsc::Receiver<String>,
+}
 
-    assert_eq!(next_line(), "applied version 1");
-    assert_eq!(ask("/hats"), "/hats -> [10.0.0.1:80, 10.0.0.2:80] at [10/s]");
-    assert_eq!(ask("hats"), "hats -> no route");
+impl Router {
+    fn start(folder: &Folder) -> Router {
+        let mut process = Command::new(env!("CARGO_BIN_EXE_router"))
+            .arg(&folder.path)
+            .stdin(Stdio::piped())
+            .stdout(Stdio::piped())
+            .spawn()
+            .unwrap();
+        let output = BufReader::new(process.stdout.take().unwrap());
+        let (sender, lines) = mpsc::channel();
+        thread::spawn(move || output.lines().try_for_each(|line| sender.send(line.unwrap())));
+        Router { process, lines }
+    }
+
+    fn next_line(&self) -> String {
+        self.lines.recv_timeout(Duration::from_secs(60)).unwrap()
+    }
+
+    fn ask(&self, path: &str) -> String {
+        writeln!(self.process.stdin.as_ref().unwrap(), "{path}").unwrap();
+        self.next_line()
+    }
+
+    /// `wait` closes the router's input, which ends it.
+    fn stop(mut self) {
+        assert!(self.process.wait().unwrap().success());
+    }
+}
+
+#[test]
+fn requests_use_the_last_good_config() {
+    let folder = sample("router");
+    let router = Router::start(&folder);
+    assert_eq!(router.next_line(), "applied version 1");
+    assert_eq!(router.ask("/hats"), "/hats -> [10.0.0.1:80, 10.0.0.2:80] at [10/s]");
+    assert_eq!(router.ask("hats"), "hats -> no route");
 
     folder.save("routes.conf", &ROUTES.replace("pool = payments", "pol = payments"));
-    assert_eq!(next_line(), r#"rejected: routes.conf:7: key "pool" of kind "route" is missing"#);
-    assert_eq!(next_line(), r#"rejected: routes.conf:9: key "pol" of kind "route" is unknown"#);
+    assert_eq!(
+        router.next_line(),
+        r#"rejected: routes.conf:7: key "pool" of kind "route" is missing"#
+    );
+    assert_eq!(
+        router.next_line(),
+        r#"rejected: routes.conf:9: key "pol" of kind "route" is unknown"#
+    );
 
     folder.save("routes.conf", &ROUTES.replace("[route checkout]", "[rout checkout]"));
-    assert_eq!(next_line(), r#"rejected: routes.conf:7: kind "rout" is unknown"#);
+    assert_eq!(router.next_line(), r#"rejected: routes.conf:7: kind "rout" is unknown"#);
 
     folder.save("routes.conf", "");
-    assert_eq!(next_line(), r#"rejected: kind "route" is required, but there's no section of it"#);
+    assert_eq!(
+        router.next_line(),
+        r#"rejected: kind "route" is required, but there's no section of it"#
+    );
 
     folder.save("routes.conf", &ROUTES.replace("payments", "billing"));
-    assert_eq!(next_line(), "rejected: routes.conf:9: pool \"billing\" isn't defined");
-    assert_eq!(ask("/checkout"), "/checkout -> [10.0.1.1:443] at [500/s]");
+    assert_eq!(router.next_line(), "rejected: routes.conf:9: pool \"billing\" isn't defined");
+    assert_eq!(router.ask("/checkout"), "/checkout -> [10.0.1.1:443] at [500/s]");
 
     folder.save("pools.conf", &format!("{POOLS}[pool billing]\nserver = 10.0.2.1:443\n"));
-    assert_eq!(next_line(), "applied version 2");
-    assert_eq!(ask("/checkout"), "/checkout -> [10.0.2.1:443] at [500/s]");
+    assert_eq!(router.next_line(), "applied version 2");
+    assert_eq!(router.ask("/checkout"), "/checkout -> [10.0.2.1:443] at [500/s]");
 
     folder.save("routes.conf", &ROUTES.replace("tier = gold", ""));
-    assert_eq!(next_line(), "applied version 3");
-    assert_eq!(ask("/checkout"), "/checkout -> [10.0.1.1:443] at [10/s]");
+    assert_eq!(router.next_line(), "applied version 3");
+    assert_eq!(router.ask("/checkout"), "/checkout -> [10.0.1.1:443] at [10/s]");
 
     folder.save("tiers.conf", &TIERS.replace("free", "basic"));
-    assert_eq!(next_line(), r#"rejected: routes.conf:5: tier "free" isn't defined"#);
-    assert_eq!(next_line(), r#"rejected: routes.conf:7: tier "free" isn't defined"#);
-    assert_eq!(ask("/checkout"), "/checkout -> [10.0.1.1:443] at [10/s]");
-
-    drop(requests);
-    assert!(router.wait().unwrap().success());
+    assert_eq!(router.next_line(), r#"rejected: routes.conf:5: tier "free" isn't defined"#);
+    assert_eq!(router.next_line(), r#"rejected: routes.conf:7: tier "free" isn't defined"#);
+    assert_eq!(router.ask("/checkout"), "/checkout -> [10.0.1.1:443] at [10/s]");
+    router.stop();
 }
