@@ -146,6 +146,30 @@ test "no mixture of line ends hides a broken reference" {
   expect messages([("a.conf", text)]) != []
 }
 
+const control_reason = "the line has a control character or a Unicode line end"
+
+test "a value can't have a control character or a Unicode line end" {
+  char = each("\u{85}", "\u{b}", "\u{c}", "\u{1b}", "\u{7f}", "\u{2028}", "\u{2029}")
+  expect messages([("a.conf", "[route shop]\nprefix = /{char}pool = api\n")])
+    == ["a.conf:2: {control_reason}"]
+}
+
+test "a comment can't have a control character or a Unicode line end" {
+  expect messages([("a.conf", "# Routes\u{2028}[route shop]\u{2028}pool = api\n")])
+    == ["a.conf:1: {control_reason}"]
+  expect messages([("a.conf", "[pool web]\n# The sec{"\u{0}".repeat(40)}")])
+    == ["a.conf:2: {control_reason}"]
+}
+
+test "a form feed at a line's end, a Latin-1 comment and other invisible characters are fine" {
+  value = "a\tb\u{a0}c\u{200d}d\u{2800}"
+  contents = concat(["\u{feff}[pool web]\r\n\u{c}\r\n# caf", [0xe9], "\r\nnote = {value}\r\n"])
+  checked = check(Snapshot { files: [File { name: "a.conf", contents }] }, route_rules)
+  expect checked.problems == []
+  expect checked.sections.flat_map(section => copy section.settings)
+    == [Setting { key: "note", value, place: Place { file: "a.conf", line: 4 } }]
+}
+
 // Declares routes whose keys all name tiers, and have these defaults.
 fn messages_with_defaults(text: Str, defaults: [(Str, Str)]) -> List<Text> {
   keys = defaults.map(((key, value)) => DeclaredKey { ..optional_key(key), default: value })

@@ -97,3 +97,25 @@ fn requests_use_the_last_good_config() {
     assert_eq!(router.ask("/checkout"), "/checkout -> [10.0.1.1:443] at [10/s]");
     router.stop();
 }
+
+#[test]
+fn a_file_that_ends_in_zeros_does_not_go_live() {
+    let folder = sample("zeros");
+    let router = Router::start(&folder);
+    assert_eq!(router.next_line(), "applied version 1");
+
+    folder.save("pools.conf", &format!("{}\0\0\0\0\0\0", &POOLS[..POOLS.len() - 6]));
+    assert_eq!(
+        router.next_line(),
+        r#"rejected: pools.conf:5: key "server" of kind "pool" is missing"#
+    );
+    assert_eq!(
+        router.next_line(),
+        "rejected: pools.conf:6: the line has a control character or a Unicode line end"
+    );
+    assert_eq!(router.ask("/checkout"), "/checkout -> [10.0.1.1:443] at [500/s]");
+
+    folder.save("pools.conf", POOLS);
+    assert_eq!(router.next_line(), "applied version 2");
+    router.stop();
+}
