@@ -41,6 +41,19 @@ spec fn is_visible(word: [u8]) -> Bool {
     )
 }
 
+// Looks for the UTF-8 of a control character other than a tab, or of U+2028 or U+2029.
+pub spec fn has_control(text: [u8]) -> Bool {
+  any at, byte in text {
+    (byte < 0x20 and byte != '\t')
+      or byte == 0x7f
+      or (byte == 0xc2 and at + 1 < text.size and 0x80 <= text[at + 1] <= 0x9f)
+      or (byte == 0xe2
+        and at + 2 < text.size
+        and text[at + 1] == 0x80
+        and 0xa8 <= text[at + 2] <= 0xa9)
+  }
+}
+
 pub spec fn lines_of(contents: [u8]) -> [List<u8>] {
   (if contents.starts_with([0xef, 0xbb, 0xbf]) { contents[3..] } else { contents }).parts('\n')
 }

@@ -148,6 +148,13 @@ export fn Watcher.next(edit self) waits -> Update fails NoAnswer {
       and read.bytes_held() <= @poller.size_limit
   }
 
+  // A file that a crash has padded with zeros never goes live, and nor does a control character.
+  claim if succeeds and result is :applied(config) {
+    last Poller.next returned read
+      and validation.have_no_zero_byte(read.files)
+      and validation.have_no_control_in_values(as_written(config.sections))
+  }
+
   // The poller carries on from where it was, and whatever it gives out reaches the server.
   claim before Poller.next(poller) { Poller.next never called and identical(poller, old @poller) }
   claim fails == Poller.next failed

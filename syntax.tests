@@ -59,6 +59,22 @@ test "a CR may only be at either end of a line" {
     == [(1, :stray_carriage_return), (4, :stray_carriage_return)]
 }
 
+test "inside any line, just the control characters and Unicode's line ends are bad" {
+  (before, after) = each(("# a", "b"), ("[c d", "e]"), ("key = f", "g"))
+  for code in 0..=0x3000 {
+    char = Char.of(u32(code)) else panic("surrogates come later")
+    if char is '\n' | ' ' | '\t' | '[' | ']' { continue }
+    is_control = unicode.category(char).label is "Cc" | "Zl" | "Zp"
+    expect faults("[a b]\n{before}{char}{after}").map(fault => fault.0)
+      == if is_control { [2] } else { [] }
+  }
+}
+
+test "a file with a zero byte anywhere has a bad line" (start: List<u8>, end: List<u8>) {
+  context = each("", "#", "[a b]\nkey = ")
+  expect faults(concat([context, start, [0], end])) != []
+}
+
 test "every bad line is reported" {
   contents = concat(["early = 1\n[a b]\noops\nkey = ", [0xff], "\n# ", [0xff], "\n[c\n"])
   expect faults(contents)

@@ -76,6 +76,11 @@ pub fn check(
   claim are_sections_of(as_written(result.sections), snapshot.files)
   claim have_their_defaults(result.sections, kinds)
 
+  // No file with a zero byte is accepted. Even in a rejected set, whose problems quote its values,
+  // none that was written has a control character.
+  claim if result.problems.is_empty() { have_no_zero_byte(snapshot.files) }
+  claim have_no_control_in_values(as_written(result.sections))
+
   // Every other problem is reported too, and none is made up.
   claim every bad: BadLine {
     result.problems.has(:bad_line(bad)) == is_bad(bad, snapshot.files)
@@ -163,6 +168,16 @@ pub spec fn all_references_resolve(sections: [Section], rules: [ReferenceRule]) 
         }
       }
     }
+  }
+}
+
+pub spec fn have_no_zero_byte(files: [File]) -> Bool {
+  every file in files { not file.contents.has(0) }
+}
+
+pub spec fn have_no_control_in_values(sections: [Section]) -> Bool {
+  every section in sections {
+    every setting in section.settings { not grammar.has_control(setting.value.bytes) }
   }
 }
 
