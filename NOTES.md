@@ -18,6 +18,7 @@
 12. Once my files have been read, a rejection lists every breach of my declarations and every broken reference, each once.
 13. In every config that my server gets, each section has every key that has a default in its kind.
 14. A default never replaces, or adds to, a value that I wrote.
+15. No file with a zero byte is applied, and no written value reaches my server with a control character other than a tab.
 
 ## Other rules
 - The set is the files directly in the folder whose names end in `.conf` and don't begin with a dot. No other file is read, counts toward the size, or restarts the wait.
@@ -29,7 +30,8 @@
 - A name that's defined only in an unreadable file, or by a bad header, counts as undefined. Settings below a bad header aren't checked for references, since their section has no kind.
 - Kinds, names and keys are single words, and case matters. A value is the rest of its line, trimmed, with no quoting. To refer to several sections, repeat the key.
 - A kind or a key can't have a character that doesn't show, such as a no-break or zero-width space. Only ASCII spaces and tabs indent a line or separate its words.
-- Files are UTF-8, and may have CR LF line ends and a byte order mark. A CR in the middle of a line, even of a comment, makes it a bad line.
+- Files are UTF-8, and may have CR LF line ends and a byte order mark. A comment needn't be UTF-8, and a byte there that isn't counts as no character.
+- A line is bad, even a comment, if it has a control character (U+0000 to U+001F, or U+007F to U+009F) other than a tab, or has U+2028 or U+2029. The reason says so if the line has no other fault, and a CR has a reason of its own. A CR or form feed at either end of a line is ignored.
 - Each watcher counts its versions from 1, so they don't outlive the process.
 - Every change that settles on valid files gets a new version, even a `touch`, a `chmod` or a return to earlier contents. A rejected set uses up no version.
 - A file that's added and removed again before the folder goes quiet restarts the wait, but isn't a change, so the server hears nothing.

@@ -26,7 +26,7 @@ A route's `tier` has the default `free`. Mend the typo, delete the line `tier = 
     /checkout -> [10.0.1.1:443] at [10/s]
 
 ## The files
-The set is every `*.conf` file directly in the folder, apart from hidden ones. Each has `[kind name]` sections, `key = value` settings and whole-line `#` comments.
+The set is every `*.conf` file directly in the folder, apart from hidden ones. Each has `[kind name]` sections, `key = value` settings and whole-line `#` comments. A line that has a control character other than a tab is rejected, even a comment, so a file that a crash has padded with zeros doesn't go live.
 
     # routes.conf
     [route checkout]
@@ -127,6 +127,7 @@ A *scan* lists the config files with their sizes and times, and a *reading* read
 - An applied config defines every name that it refers to, even by a default, in a section of the right kind, and none twice. A setting is a reference only if one of your rules has its kind and key, spelled exactly.
 - It fits the declarations, if there are any. It has every required kind and key, no undeclared one, no repeat of a key that may not repeat, and only allowed values.
 - Apart from defaults, it has just the sections and settings that are written in the files that were read, in order, each with its file and line. grammar.stet says what a line means, and shares no code with the parser.
+- None of those files has a zero byte, and no written value has a control character other than a tab, or has U+2028 or U+2029. A default is whatever your server declared.
 - Those are all the config files that the scan listed, even empty ones, each read up to the size that the scan saw. If one can't be read, the set is rejected.
 - Once it had been read, each file was still the very file that the scan saw, with the same size and times. So a link that's swapped and swapped back can't slip in another file.
 - Each section has every key that has a default in its kind, and a key that has its default has no other value. The defaults are just those of the keys that the section doesn't set. They follow its written settings in the order declared, with the values as given and the header's file and line, and only they are marked as defaults.
@@ -161,5 +162,5 @@ A *scan* lists the config files with their sizes and times, and a *reading* read
 - That a file which seems to change during every read is reported after the third, once. That's tried against a plain model, and on an imitation of such a mount, but not on a real one.
 - The order and wording of a rejection's problems, and that none is repeated. With declarations, the whole list is compared with a plain model's, on generated files, declarations and defaults.
 - That a very long section is checked in good time. That's tried from Rust, with 900,000 settings, and so is giving defaults to 550,000 sections.
-- That a stray CR, or a character that Unicode classes as a space, a control or invisible, doesn't hide a broken reference. A Braille blank (U+2800) in a kind or key still can, if you have no declarations. So can U+2028 or U+0085 in place of a line end.
+- That a stray CR, or a character that Unicode classes as a space, a control or invisible, doesn't hide a broken reference. A Braille blank (U+2800) in a kind or key still can, if you have no declarations.
 - That a pipe with a config file's name doesn't hang the watcher, and that Rust gets the values that the library returned.

@@ -10,7 +10,17 @@ pub spec type Meaning =
   | setting(List<u8>, List<u8>)
   | bad(LineFault)
 
+// A control character is the fault only of a line that has no other.
 pub spec fn meaning(line: [u8]) -> Meaning {
+  if form(line) is not :bad(_) and has_control(line.trim()) {
+    :bad(:control_character)
+  } else {
+    form(line)
+  }
+}
+
+// What the line would mean if control characters were allowed.
+pub spec fn form(line: [u8]) -> Meaning {
   opaque
   text = line.trim()
   if text.has('\r') { return :bad(:stray_carriage_return) }
@@ -105,11 +115,12 @@ pub spec fn header_lines(lines: [List<u8>], until: Int) -> [Int] {
 }
 
 pub spec fn fault_at(lines: [List<u8>], number: Int) -> LineFault? {
-  match meaning_at(lines, number) {
-    :bad(fault) => fault
-    :setting(_, _) if header_above(lines, number) == 0 => :outside_section
-    else => none
+  if not 1 <= number <= lines.size { return none }
+  if form(lines[number - 1]) is :setting(_, _) and header_above(lines, number) == 0 {
+    return :outside_section
   }
+
+  if meaning_at(lines, number) is :bad(fault) { fault } else { none }
 }
 
 // Up to line `until`, there's one section for each header, in order.
@@ -127,4 +138,31 @@ pub spec fn has_faults_of(bad_lines: [BadLine], file: Str, lines: [List<u8>], un
           and bad.place.line <= until
           and fault_at(lines, bad.place.line) == bad.fault)
     }
+}
+
+pub proof fn value_has_no_control(line: [u8]) {
+  claim if meaning(line) is :setting(_, value) { not has_control(value) }
+
+  unfold form(line)
+}
+
+// The first line that has a zero byte. Whatever else that line has, it has a fault.
+pub spec fn line_with_zero(contents: [u8]) -> Int {
+  require contents.has(0)
+  claim fault_at(lines_of(contents), result) is not none
+
+  lines = lines_of(contents)
+  zero_is_in_a_part(if contents.starts_with([0xef, 0xbb, 0xbf]) { contents[3..] } else { contents })
+  at = lines.find_where(line => line.has(0)) else 0
+  prove lines[at].trim().has(0)
+  at + 1
+}
+
+proof fn zero_is_in_a_part(text: [u8]) {
+  require text.has(0)
+  decreases text.size
+  claim any part in text.parts('\n') { part.has(0) }
+
+  spec end = text.find_or_end('\n')
+  if not text[..end].has(0) { zero_is_in_a_part(text[end + 1..]) }
 }

@@ -30,6 +30,7 @@ pub type LineFault =
   | outside_section
   | hidden_character
   | stray_carriage_return
+  | control_character
 
 LineFault is Shown {
   fn text(self) -> Text {
@@ -40,6 +41,7 @@ LineFault is Shown {
       :outside_section => "the setting comes before any `[kind name]`"
       :hidden_character => "the kind or key has an invisible character, such as a no-break space"
       :stray_carriage_return => "the line has a CR in it, but lines have to end with LF or CR LF"
+      :control_character => "the line has a control character or a Unicode line end"
     }
   }
 }
@@ -68,20 +70,23 @@ pub fn parse(file: Str, contents: [u8]) -> Parsed {
     }
 
     place = Place { file, line: index + 1 }
-    match (parse_line(line), scope) {
-      (:blank, _) | (:setting(_, _), :bad_section) => {}
-      (:header(kind, name), _) => {
+    var meaning = parse_line(line)
+    if meaning is :setting(_, _) and scope is :top_of_file { meaning = :bad(:outside_section) }
+    if meaning is not :bad(_) and has_control_character(line.trim()) {
+      meaning = :bad(:control_character)
+    }
+
+    match meaning {
+      :blank => {}
+      :header(kind, name) => {
         parsed.sections.push(Section { kind, name, place })
         scope = :section
       }
-      (:setting(key, value), :section) => {
+      :setting(key, value) => if scope is :section {
         edit section = parsed.sections.last() else panic("a section's header has been read")
         section.settings.push(Setting { key, value, place })
       }
-      (:setting(_, _), :top_of_file) => {
-        parsed.bad_lines.push(BadLine { place, fault: :outside_section })
-      }
-      (:bad(fault), _) => {
+      :bad(fault) => {
         parsed.bad_lines.push(BadLine { place, fault })
         if line.trim().starts_with("[") { scope = :bad_section }
       }
@@ -99,7 +104,7 @@ type Scope = top_of_file | section | bad_section
 type Line = blank | header(Str, Str) | setting(Str, Str) | bad(LineFault)
 
 fn parse_line(bytes: [u8]) -> Line {
-  claim grammar.meaning(bytes) == match result {
+  claim grammar.form(bytes) == match result {
     :blank => :blank
     :header(kind, name) => :header(kind.bytes, name.bytes)
     :setting(key, value) => :setting(key.bytes, value.bytes)
@@ -139,4 +144,18 @@ fn parse_setting(line: Str) -> Line? {
 // may have one, since a mismatch there is reported as a broken reference.
 fn has_hidden_character(word: Str) -> Bool {
   word.chars.any(char => not unicode.is_printable(char) or unicode.is_default_ignorable(char))
+}
+
+// A crash can leave zeros in a file, and an editor may show a Unicode line end as a new line. This
+// takes bytes, since a comment needn't be UTF-8.
+fn has_control_character(line: [u8]) -> Bool {
+  claim result == grammar.has_control(line)
+
+  for at in 0..line.size {
+    (char, _) = line.decode_char(at) else continue
+    if char == '\t' { continue }
+    if char is '\u{0}'..='\u{1f}' | '\u{7f}'..='\u{9f}' | '\u{2028}' | '\u{2029}' { return true }
+  }
+
+  false
 }

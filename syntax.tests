@@ -47,7 +47,7 @@ test "a kind or a key can't have a character that doesn't show" {
     == [(1, :hidden_character), (3, :hidden_character), (4, :hidden_character)]
 }
 
-test "a kind or a key may be in any script, and a name, a value or a comment may hold anything" {
+test "a kind or a key may be in any script, and other text may have invisible characters" {
   parsed = parse("a.conf", "# \u{a0}\n[größe a\u{200c}b]\n\t名前\t= 1\u{a0}000")
   expect parsed.bad_lines == []
   expect parsed.sections[0].name == "a\u{200c}b"
@@ -68,6 +68,21 @@ test "inside any line, just the control characters and Unicode's line ends are b
     expect faults("[a b]\n{before}{char}{after}").map(fault => fault.0)
       == if is_control { [2] } else { [] }
   }
+}
+
+test "a control character is the reason only if the line has no other fault" {
+  expect faults("a = \u{0}\n[b\u{0}]\n\u{0}\u{0}\n[c\u{c}d]\ne = \u{0}") == [
+    (1, :outside_section),
+    (2, :bad_header),
+    (3, :bad_setting),
+    (4, :control_character),
+    (5, :control_character),
+  ]
+}
+
+test "a comment that isn't UTF-8 is bad only if it has a control character" {
+  expect faults(concat(["# wait", [0x85], "\n# caf", [0xe9], "\u{85}\n# ", [0xe2, 0]]))
+    == [(2, :control_character), (3, :control_character)]
 }
 
 test "a file with a zero byte anywhere has a bad line" (start: List<u8>, end: List<u8>) {

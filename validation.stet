@@ -143,6 +143,8 @@ pub fn check(
   // The sort is stable, so on one line the breaches stay last, and in their own order.
   problems.sort_by(problem => problem.position())
   proof if problems.is_empty() { resolves_unless_broken(sections, rules) }
+  proof if problems.is_empty() { no_zero_byte_unless_bad(snapshot.files) }
+  proof written_values_have_no_control(as_written(sections), snapshot.files)
   Checked { sections, problems }
 }
 
@@ -269,6 +271,38 @@ proof fn resolves_unless_broken(sections: [Section], rules: [ReferenceRule]) {
     prove if rule.from_kind == section.kind and rule.key == setting.key {
       makes(section, reference, rules)
     }
+  }
+}
+
+proof fn no_zero_byte_unless_bad(files: [File]) {
+  require every bad: BadLine { not is_bad(bad, files) }
+  claim have_no_zero_byte(files)
+
+  prove every file in files { not file.contents.has(0) } by {
+    if file.contents.has(0) {
+      spec line = grammar.line_with_zero(file.contents)
+      spec fault = grammar.fault_at(grammar.lines_of(file.contents), line) else :control_character
+      prove is_bad(BadLine { place: Place { file: file.name, line }, fault }, files)
+    }
+  }
+}
+
+proof fn written_values_have_no_control(sections: [Section], files: [File]) {
+  require are_sections_of(sections, files)
+  decreases files.size
+  claim have_no_control_in_values(sections)
+
+  if files.last() is some(file) {
+    spec lines = grammar.lines_of(file.contents)
+    spec start = sections.size - grammar.header_lines(lines, lines.size).size
+    written_values_have_no_control(sections[..start], files[..files.size - 1])
+    prove every line in lines {
+      if grammar.meaning(line) is :setting(_, value) { not grammar.has_control(value) }
+    } by {
+      grammar.value_has_no_control(line)
+    }
+
+    prove have_no_control_in_values(sections[start..])
   }
 }
 
