@@ -4,7 +4,7 @@ mod common;
 use common::Folder;
 use std::io::{BufRead, BufReader, Write};
 use std::process::{Child, Command, Stdio};
-use std::{sync::mpsc, thread, time::Duration};
+use std::{fs, path::Path, sync::mpsc, thread, time::Duration};
 
 const POOLS: &str = include_str!("../conf/pools.conf");
 const ROUTES: &str = include_str!("../conf/routes.conf");
@@ -25,8 +25,14 @@ struct Router {
 
 impl Router {
     fn start(folder: &Folder) -> Router {
+        Router::start_with(folder, [])
+    }
+
+    fn start_with<const N: usize>(folder: &Folder, variables: [(&str, &Path); N]) -> Router {
         let mut process = Command::new(env!("CARGO_BIN_EXE_router"))
             .arg(&folder.path)
+            .current_dir(&folder.path)
+            .envs(variables)
             .stdin(Stdio::piped())
             .stdout(Stdio::piped())
             .spawn()
@@ -117,5 +123,32 @@ fn a_file_that_ends_in_zeros_does_not_go_live() {
 
     folder.save("pools.conf", POOLS);
     assert_eq!(router.next_line(), "applied version 2");
+    router.stop();
+}
+
+#[test]
+fn the_router_keeps_going_through_a_shortage_of_threads() {
+    let folder = sample("shortage");
+    let library = folder.path.join("shortage.so");
+    let source = concat!(env!("CARGO_MANIFEST_DIR"), "/tests/shortage/mod.rs");
+    let arguments = ["--edition=2021", "--crate-type=cdylib", source, "-o"];
+    assert!(Command::new("rustc").args(arguments).arg(&library).status().unwrap().success());
+
+    // It lasts until the router has been refused a thread.
+    let shortage = folder.path.join("no-threads");
+    let end_shortage = || {
+        let was_refused = (0..6000).any(|_| {
+            thread::sleep(Duration::from_millis(10));
+            fs::metadata(&shortage).unwrap().len() > 0
+        });
+        assert!(was_refused);
+        fs::remove_file(&shortage).unwrap();
+    };
+
+    folder.save("no-threads", "");
+    let router = Router::start_with(&folder, [("LD_PRELOAD", &library)]);
+    end_shortage();
+    assert_eq!(router.next_line(), "applied version 1");
+    assert_eq!(router.ask("/checkout"), "/checkout -> [10.0.1.1:443] at [500/s]");
     router.stop();
 }
