@@ -134,21 +134,20 @@ fn the_router_keeps_going_through_a_shortage_of_threads() {
     let arguments = ["--edition=2021", "--crate-type=cdylib", source, "-o"];
     assert!(Command::new("rustc").args(arguments).arg(&library).status().unwrap().success());
 
-    // It lasts until the router has been refused a thread.
-    let shortage = folder.path.join("no-threads");
-    let end_shortage = || {
+    // The router needs two threads, and the shortage lasts until it has been refused one.
+    for threads_left in ["0", "1"] {
+        folder.save("threads-left", threads_left);
+        let router = Router::start_with(&folder, [("LD_PRELOAD", &library)]);
         let was_refused = (0..6000).any(|_| {
             thread::sleep(Duration::from_millis(10));
-            fs::metadata(&shortage).unwrap().len() > 0
+            fs::remove_file(folder.path.join("refused")).is_ok()
         });
         assert!(was_refused);
-        fs::remove_file(&shortage).unwrap();
-    };
+        fs::remove_file(folder.path.join("threads-left")).unwrap();
 
-    folder.save("no-threads", "");
-    let router = Router::start_with(&folder, [("LD_PRELOAD", &library)]);
-    end_shortage();
-    assert_eq!(router.next_line(), "applied version 1");
-    assert_eq!(router.ask("/checkout"), "/checkout -> [10.0.1.1:443] at [500/s]");
-    router.stop();
+        assert_eq!(router.next_line(), "applied version 1");
+        assert_eq!(router.ask("/checkout"), "/checkout -> [10.0.1.1:443] at [500/s]");
+        router.stop();
+        _ = fs::remove_file(folder.path.join("refused"));
+    }
 }

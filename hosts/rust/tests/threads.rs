@@ -9,7 +9,7 @@ use std::pin::{pin, Pin};
 use std::sync::{Mutex, MutexGuard, PoisonError};
 use std::task::{Context, Poll, Waker};
 use std::time::{Duration, Instant};
-use std::{env, fs, thread};
+use std::{env, thread};
 use stet_hotconfig::{stet, Config, Timing, Update, Watcher};
 
 const QUIET: Duration = Duration::from_millis(30);
@@ -26,9 +26,9 @@ fn take_turn() -> MutexGuard<'static, ()> {
 fn without_threads<T>(work: impl FnOnce() -> T) -> T {
     let home = Folder::new("shortage");
     env::set_current_dir(&home.path).unwrap();
-    home.save("no-threads", "");
+    home.save("threads-left", "0");
     let result = work();
-    assert_eq!(fs::metadata("no-threads").unwrap().len(), 1, "nothing asked for a thread");
+    assert!(home.path.join("refused").exists(), "nothing asked for a thread");
     result
 }
 
@@ -93,4 +93,120 @@ fn a_watcher_outlives_a_shortage_at_its_first_call() {
     call_without_threads(&mut watcher);
     assert_eq!(watcher.current().unwrap(), None);
     assert_eq!(applied(&mut watcher).version, 1);
+}
+
+#[derive(Clone, Copy, Debug)]
+enum Step {
+    SaveGood,
+    SaveBad,
+    DropCall,
+    AwaitUpdate,
+}
+
+/// A watcher, and what it should say if no call had failed.
+struct Case {
+    steps: Vec<Step>,
+    folder: Folder,
+    watcher: Watcher,
+    expected: Expected,
+}
+
+#[derive(Default)]
+struct Expected {
+    saves: u32,
+    /// The last save, unless the server has heard of it. It has a pool's name, or is bad.
+    unheard: Option<Option<String>>,
+    in_force: Option<Config>,
+}
+
+impl Expected {
+    fn save(&mut self, folder: &Folder, is_good: bool) {
+        self.saves += 1;
+        let name = "p".repeat(self.saves as usize);
+        folder.save("a.conf", &if is_good { format!("[pool {name}]") } else { name.clone() });
+        self.unheard = Some(is_good.then_some(name));
+    }
+
+    fn hear(&mut self, update: Update) {
+        match (self.unheard.take(), update) {
+            (Some(Some(name)), Update::Applied(config)) => {
+                let version = self.in_force.as_ref().map_or(0, |last| last.version) + 1;
+                assert_eq!((config.version, &config.sections[0].name), (version, &name));
+                self.in_force = Some(config);
+            }
+            (Some(None), Update::Rejected(_)) => {}
+            (unheard, update) => panic!("expected {unheard:?}, but got {update:?}"),
+        }
+    }
+}
+
+impl Case {
+    fn new(name: &str, steps: Vec<Step>) -> Case {
+        let folder = Folder::new(name);
+        let mut expected = Expected::default();
+        expected.save(&folder, true);
+        let mut case = Case { steps, watcher: watch(&folder), folder, expected };
+        for step in case.steps.clone() {
+            match step {
+                Step::SaveGood => case.expected.save(&case.folder, true),
+                Step::SaveBad => case.expected.save(&case.folder, false),
+                Step::DropCall => case.call_for(Duration::ZERO),
+                Step::AwaitUpdate => case.catch_up(),
+            }
+        }
+        case
+    }
+
+    fn call_for(&mut self, time: Duration) {
+        if let Some(update) = poll_for(pin!(self.watcher.next()), time) {
+            self.expected.hear(update.unwrap());
+        }
+    }
+
+    fn catch_up(&mut self) {
+        if self.expected.unheard.is_some() {
+            self.call_for(PATIENCE);
+        }
+        assert_eq!(self.expected.unheard, None, "{:?}", self.steps);
+    }
+}
+
+/// Each watcher has taken its own three steps. Their calls are all under way at once, and the
+/// shortage meets each either at its first wait, or at a later one.
+#[test]
+fn a_shortage_at_any_point_loses_and_repeats_nothing() {
+    const STEPS: [Step; 4] = [Step::SaveGood, Step::SaveBad, Step::DropCall, Step::AwaitUpdate];
+    let _turn = take_turn();
+    for is_midway in [false, true] {
+        let steps = |n: usize| vec![STEPS[n / 16], STEPS[n / 4 % 4], STEPS[n % 4]];
+        let mut cases: Vec<_> = (0..64).map(|n| Case::new(&format!("any-{n}"), steps(n))).collect();
+
+        let mut calls = Vec::new();
+        for Case { watcher, expected, folder, .. } in &mut cases {
+            let mut call = Box::pin(watcher.next());
+            if is_midway {
+                expected.save(folder, true);
+                assert!(poll_for(call.as_mut(), Duration::ZERO).is_none());
+            }
+            calls.push((call, expected));
+        }
+
+        thread::sleep(PAUSE);
+        without_threads(|| {
+            for (mut call, expected) in calls {
+                match poll_for(call.as_mut(), PATIENCE).expect("the call ends") {
+                    Ok(update) => expected.hear(update),
+                    Err(error) => assert!(is_passing(&error), "{error:?}"),
+                }
+            }
+        });
+
+        for mut case in cases {
+            assert_eq!(case.watcher.current().unwrap(), case.expected.in_force, "{:?}", case.steps);
+            case.catch_up();
+            case.call_for(QUIET * 2);
+            case.expected.save(&case.folder, true);
+            case.catch_up();
+        }
+    }
 }

@@ -1,5 +1,6 @@
-//! Imitates a container's limit on tasks: no thread can be started while the working directory has a
-//! file named `no-threads`. A test links this in, or builds it by itself to preload into the router.
+//! Imitates a container's limit on tasks. While the working directory has a file `threads-left`,
+//! only that many more threads can be started, and a refusal leaves a file `refused`. A test links
+//! this in, or builds it by itself to preload into the router.
 use std::ffi::{c_char, c_int, c_void};
 use std::{fs, mem};
 
@@ -20,9 +21,13 @@ unsafe extern "C" fn pthread_create(
     start: Pointer,
     argument: Pointer,
 ) -> c_int {
-    // This fails unless the file is there, and tells the test that a thread was refused.
-    if fs::File::options().write(true).open("no-threads").and_then(|file| file.set_len(1)).is_ok() {
-        return EAGAIN;
+    match fs::read_to_string("threads-left").map(|text| text.parse::<u32>()) {
+        Err(_) => {}
+        Ok(Ok(left @ 1..)) => fs::write("threads-left", (left - 1).to_string()).unwrap(),
+        Ok(_) => {
+            _ = fs::write("refused", "");
+            return EAGAIN;
+        }
     }
     let real: Create = mem::transmute(dlsym(RTLD_NEXT, c"pthread_create".as_ptr()));
     real(thread, attributes, start, argument)
