@@ -36,6 +36,7 @@
 - Every change that settles on valid files gets a new version, even a `touch`, a `chmod` or a return to earlier contents. A rejected set uses up no version.
 - A file that's added and removed again before the folder goes quiet restarts the wait, but isn't a change, so the server hears nothing.
 - A server that's slow to call `next` gets the newest files, and skips those in between.
+- A call of `next` may fail if no thread can be started. That leaves the watcher as if the call hadn't been made, so the config stays in force and a later call carries on. The sample router tries again every 0.5 s.
 - A missing folder is a rejection, and the watcher carries on. A failed read is tried again after each quiet interval, and is reported again only if the files or the failures have changed.
 - The first two readings in a row that seem to meet a change are thrown away. From the third on, each file that still seems to change is unreadable, and its reason says so. The count is for the whole set, and starts again at any change that a scan sees, or after a reading that meets none. A listed file that's missing when it's read counts as changing.
 - A link is followed if it stays inside the folder, and is otherwise an unreadable file, even if it leaves by `..` and comes back. The folder itself may be a link, and pointing that at another release is a change.

@@ -41,7 +41,7 @@ The set is every `*.conf` file directly in the folder, apart from hidden ones. E
 Add `stet_hotconfig = { path = "dist/rust" }` to your dependencies. A `ReferenceRule` says which settings are references.
 
 ```rust
-use stet_hotconfig::{ReferenceRule, Timing, Update, Watcher};
+use stet_hotconfig::{stet, ReferenceRule, Timing, Update, Watcher};
 
 async fn watch() -> Result<(), Box<dyn std::error::Error>> {
     // A route's `pool` names a `[pool …]` section.
@@ -50,15 +50,21 @@ async fn watch() -> Result<(), Box<dyn std::error::Error>> {
     // By default it polls every 200 ms, and waits for 1 s of quiet.
     let mut watcher = Watcher::new("conf", &[rule], &Timing::default())?;
     loop {
-        match watcher.next().await? {
-            Update::Applied(config) => println!("version {}: {:?}", config.version, config.sections),
-            Update::Rejected(problems) => problems.iter().for_each(|problem| eprintln!("{problem}")),
+        match watcher.next().await {
+            Ok(Update::Applied(config)) => println!("version {}: {:?}", config.version, config.sections),
+            Ok(Update::Rejected(problems)) => problems.iter().for_each(|problem| eprintln!("{problem}")),
+            // No thread could be started. Pause, with your executor's timer if you have one.
+            Err(error) if error.kind == stet::ErrorKind::Aborted && !error.handles_closed => {
+                std::thread::sleep(std::time::Duration::from_millis(500))
+            }
+            Err(error) => return Err(error.into()),
         }
     }
 }
 ```
 
 - `next` runs on any executor, and polls only while it's awaited. It's safe to drop, as in a `select!`, since the next call carries on from there. `current` returns the config that's in force.
+- `next` starts a thread for its timer. If it can't, as at a container's limit on tasks, the call fails with `Aborted`, and `handles_closed` is false. The config stays in force, so pause and call again, as above.
 - The files may add up to 8 MiB. A larger set is rejected without being read. For another limit, pass it in bytes to `Watcher::with_size_limit`, after the same arguments.
 - Scanning, reading and checking block the thread that awaits. At 8 MiB, that took about 0.5 s and 330 MB for valid files, and 1.7 s and 1.3 GB for nothing but bad lines, so give a large config a thread of its own. Choose a limit whose files fit in memory, since running out ends the watcher, or the process.
 - Choose a quiet interval that's longer than a tick of the disk's clock, which is 2 s on FAT. Two writes of the same size in one tick look like one.
@@ -159,6 +165,7 @@ A *scan* lists the config files with their sizes and times, and a *reading* read
 - That each kind of edit changes what the system reports about a file. An edit that changes none of it can't be seen.
 - That `next` keeps polling at the poll interval until it has an update or is canceled, and that dropping it loses nothing and causes no extra scans.
 - So, over many calls, that a newer version never has older contents, and that the last edit always arrives, once. Those are tried against a plain model, with saves and cancels at generated times, with simulated disk faults, and from Rust with a second thread editing real files.
+- That a shortage of threads loses neither the watcher nor an update. That's tried from Rust, on watchers in many states and on the toy router, with an imitation of the limit.
 - That a file which seems to change during every read is reported after the third, once. That's tried against a plain model, and on an imitation of such a mount, but not on a real one.
 - The order and wording of a rejection's problems, and that none is repeated. With declarations, the whole list is compared with a plain model's, on generated files, declarations and defaults.
 - That a very long section is checked in good time. That's tried from Rust, with 900,000 settings, and so is giving defaults to 550,000 sections.

@@ -119,8 +119,9 @@ spec fn Watcher.is_new(
 }
 
 // Waits until the files have changed and gone quiet, and then applies or rejects them. The first
-// call doesn't wait for a change. It fails only if it's canceled, and the next call then carries on
-// where it stopped, so no update is lost.
+// call doesn't wait for a change. It fails if it's canceled, and the next call then carries on
+// where it stopped, so no update is lost. From Rust it's also aborted if it needs a thread and none
+// can be started, which leaves the watcher as it was before the call.
 export fn Watcher.next(edit self) waits -> Update fails NoAnswer {
   claim never uses files except [files.read]
   claim if succeeds and result is :applied(config) {
@@ -157,12 +158,25 @@ export fn Watcher.next(edit self) waits -> Update fails NoAnswer {
 
   // The poller carries on from where it was, and whatever it gives out reaches the server.
   claim before Poller.next(poller) { Poller.next never called and identical(poller, old @poller) }
-  claim fails == Poller.next failed
-  claim if succeeds {
-    every Poller.next(poller) returned _ { identical(poller, @poller) }
+  claim fails == (Poller.wait_until_due failed or Poller.next failed)
+  claim every Poller.next(poller) returned _ { identical(poller, @poller) }
+  claim every Poller.next(poller) failed _ { identical(poller, @poller) }
+  claim if Poller.next never called { identical(@poller, old @poller) }
+
+  // A call that's dropped before a scan is due shouldn't pay for the copy below.
+  @poller.wait_until_due()
+
+  // Rust aborts a wait if it can't start a thread, and that closes a handle that the call has
+  // written to. So nothing may be written to `self` until the last wait is over.
+  var draft = copy @poller
+  snapshot = with ConfigFolder = RealFolder {} {
+    draft.next() catch canceled {
+      @poller = draft
+      fail canceled
+    }
   }
 
-  snapshot = with ConfigFolder = RealFolder {} { @poller.next() }
+  @poller = draft
   @apply_if_valid(snapshot)
 }
 

@@ -86,16 +86,19 @@ pub fn Poller.next(edit self) -> Snapshot fails NoAnswer {
     if Poller.poll called { was_left_by_last_poll(self) } else { identical(self, old self) }
   }
 
-  // An earlier call may have scanned just now. But a scan that's due begins at once, since a server
-  // may cancel every call at its first wait.
-  if @unconfirmed is none and @last_scan_ended is some(ended) {
-    time_left = @poll_interval - (Clock.monotonic() - ended)
-    if time_left > 0s { sleep(time_left) }
-  }
-
+  @wait_until_due()
   loop {
     if @poll() is some(snapshot) { return snapshot }
     if @unconfirmed is none { sleep(@poll_interval) }
+  }
+}
+
+// An earlier call may have scanned just now. But a scan that's due begins at once, since a server
+// may cancel every call at its first wait.
+pub fn Poller.wait_until_due(self) fails NoAnswer {
+  if @unconfirmed is none and @last_scan_ended is some(ended) {
+    time_left = @poll_interval - (Clock.monotonic() - ended)
+    if time_left > 0s { sleep(time_left) }
   }
 }
 

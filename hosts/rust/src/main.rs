@@ -1,7 +1,7 @@
 //! A toy server. It reads request paths from standard input and says where each would go, while its
 //! routes, pools and rate tiers are reloaded from a folder.
-use std::sync::{Arc, RwLock};
-use std::{convert::Infallible, env, error::Error, io, process, thread};
+use std::sync::{mpsc, Arc, RwLock};
+use std::{convert::Infallible, env, error::Error, io, process, thread, time::Duration};
 use stet_hotconfig::{
     stet, Allowed, Config, DeclaredKey, DeclaredKind, ReferenceRule, Section, Timing, Update,
     Watcher, DEFAULT_SIZE_LIMIT,
@@ -17,17 +17,19 @@ fn main() -> Result<(), Box<dyn Error>> {
     let mut watcher =
         Watcher::with_kinds(&folder, &rules, &Timing::default(), DEFAULT_SIZE_LIMIT, &kinds())?;
 
+    // The thread comes first, so that a shortage can't hold up requests once there's a config.
+    let reloader = loop {
+        match start_reloader() {
+            Ok(reloader) => break reloader,
+            Err(error) => pause_after(&error),
+        }
+    };
+
     // There's nothing to serve until the first config has been applied.
     let first = stet::block_on(next_config(&mut watcher))?;
     announce(&first);
     let in_force = Arc::new(RwLock::new(first));
-
-    let shared = Arc::clone(&in_force);
-    thread::spawn(move || {
-        let Err(error) = stet::block_on(reload(watcher, &shared));
-        eprintln!("the watcher stopped: {error}");
-        process::exit(1);
-    });
+    reloader.send((watcher, Arc::clone(&in_force)))?;
 
     for path in io::stdin().lines() {
         println!("{}", route(&in_force.read().unwrap(), &path?));
@@ -57,6 +59,18 @@ fn kinds() -> [DeclaredKind; 3] {
     ]
 }
 
+/// Starts a thread, which begins to reload once it's sent the watcher and the config in force.
+fn start_reloader() -> io::Result<mpsc::Sender<(Watcher, Arc<RwLock<Config>>)>> {
+    let (sender, receiver) = mpsc::channel::<(_, Arc<_>)>();
+    thread::Builder::new().spawn(move || {
+        let Ok((watcher, in_force)) = receiver.recv() else { return };
+        let Err(error) = stet::block_on(reload(watcher, &in_force));
+        eprintln!("the watcher stopped: {error}");
+        process::exit(1);
+    })?;
+    Ok(sender)
+}
+
 /// A server with an executor would spawn this as a task.
 async fn reload(
     mut watcher: Watcher,
@@ -73,13 +87,23 @@ async fn reload(
 /// Tells the operator about each rejected set on the way.
 async fn next_config(watcher: &mut Watcher) -> Result<Config, stet::CallError> {
     loop {
-        match watcher.next().await? {
-            Update::Applied(config) => return Ok(config),
-            Update::Rejected(problems) => {
+        match watcher.next().await {
+            Ok(Update::Applied(config)) => return Ok(config),
+            Ok(Update::Rejected(problems)) => {
                 problems.iter().for_each(|problem| println!("rejected: {problem}"))
             }
+            Err(error) if error.kind == stet::ErrorKind::Aborted && !error.handles_closed => {
+                pause_after(&error)
+            }
+            Err(error) => return Err(error),
         }
     }
+}
+
+/// Gives a shortage of threads time to pass. A server with an executor would use its timer.
+fn pause_after(error: &dyn Error) {
+    eprintln!("will try again: {error}");
+    thread::sleep(Duration::from_millis(500));
 }
 
 fn announce(config: &Config) {

@@ -95,6 +95,19 @@ fn a_watcher_outlives_a_shortage_at_its_first_call() {
     assert_eq!(applied(&mut watcher).version, 1);
 }
 
+#[test]
+fn a_watcher_outlives_a_shortage_before_its_next_scan_is_due() {
+    let _turn = take_turn();
+    let folder = Folder::new("not-due");
+    folder.save("a.conf", "[pool web]\n");
+    let timing = Timing { quiet_interval: QUIET.into(), poll_interval: (PAUSE * 6).into() };
+    let mut watcher = Watcher::new(folder.path.to_str().unwrap(), &[], &timing).unwrap();
+    assert!(poll_for(pin!(watcher.next()), Duration::ZERO).is_none());
+
+    call_without_threads(&mut watcher);
+    assert_eq!(applied(&mut watcher).version, 1);
+}
+
 #[derive(Clone, Copy, Debug)]
 enum Step {
     SaveGood,
@@ -185,8 +198,10 @@ fn a_shortage_at_any_point_loses_and_repeats_nothing() {
         for Case { watcher, expected, folder, .. } in &mut cases {
             let mut call = Box::pin(watcher.next());
             if is_midway {
+                // Each save makes the call wait again.
                 expected.save(folder, true);
                 assert!(poll_for(call.as_mut(), Duration::ZERO).is_none());
+                expected.save(folder, true);
             }
             calls.push((call, expected));
         }
