@@ -127,6 +127,13 @@ test "text that's read differently from how it looks doesn't hide a broken refer
   expect messages([("a.conf", text)]) != []
 }
 
+test "a kind or a key can't have a Braille blank, but a name or a value may" {
+  reason = "the kind or key has an invisible character, such as a no-break space"
+  expect messages([("a.conf", "[route shop]\npool\u{2800}= api\n")]) == ["a.conf:2: {reason}"]
+  expect messages([("a.conf", "[route\u{2800} shop]\npool = api\n")]) == ["a.conf:1: {reason}"]
+  expect messages([("a.conf", "[pool a\u{2800}]\n[route shop]\npool = a\u{2800}\n")]) == []
+}
+
 test "no blank or invisible character, wherever it's put, hides a broken reference" {
   text = "# Routes\n[route shop]\npool = api\n"
   for code in 0..=0x10ffff {
