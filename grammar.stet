@@ -46,9 +46,12 @@ pub spec fn form(line: [u8]) -> Meaning {
 spec fn is_visible(word: [u8]) -> Bool {
   word.utf8() is some(text)
     and text.size <= Size.max_items()
-    and text.chars.all(
-      char => unicode.is_printable(char) and not unicode.is_default_ignorable(char)
-    )
+    and text.chars.all(char => is_drawn(char))
+}
+
+// A plain space is drawn, as a gap. U+2800 is classed as a symbol, but only looks like a space.
+spec fn is_drawn(char: Char) -> Bool {
+  unicode.is_printable(char) and not unicode.is_default_ignorable(char) and char != '\u{2800}'
 }
 
 // Looks for the UTF-8 of a control character other than a tab, or of U+2028 or U+2029.

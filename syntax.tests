@@ -1,3 +1,5 @@
+import ./helpers { all_characters, shows }
+
 fn at(line: Size) -> Place { Place { file: "a.conf", line } }
 
 fn faults(contents: [u8]) -> List<(Int, LineFault)> {
@@ -45,6 +47,13 @@ test "a setting is one word, an equals sign and a value" {
 test "a kind or a key can't have a character that doesn't show" {
   expect faults("[a\u{200b} b]\n[c d]\n\u{a0}key = 1\nkey\u{0} = 2")
     == [(1, :hidden_character), (3, :hidden_character), (4, :hidden_character)]
+}
+
+test "a kind or a key takes just the characters that show" {
+  for char in all_characters() {
+    if char is '\n' | '=' | '[' | ']' { continue }
+    expect faults("[a{char}b c]\nd{char}e = f").size == if shows(char) { 0 } else { 2 }
+  }
 }
 
 test "a kind or a key may be in any script, and other text may have invisible characters" {

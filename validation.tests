@@ -1,5 +1,5 @@
-import unicode
 import ./declarations { Allowed, DeclaredKey, optional_key }
+import ./helpers { all_characters, is_blank }
 import ./snapshot { File }
 
 const route_rules: List<ReferenceRule> = [
@@ -136,10 +136,7 @@ test "a kind or a key can't have a Braille blank, but a name or a value may" {
 
 test "no blank or invisible character, wherever it's put, hides a broken reference" {
   text = "# Routes\n[route shop]\npool = api\n"
-  for code in 0..=0x10ffff {
-    char = Char.of(u32(code)) else continue
-    is_blank = unicode.category(char).label is "Cc" | "Cf" | "Zs" | "Zl" | "Zp"
-    if not is_blank and not unicode.is_default_ignorable(char) { continue }
+  for char in all_characters().filter(is_blank) {
     for at in 0..=text.size {
       changed = "{text[..at]}{char}{text[at..]}"
       expect messages([("a.conf", changed)]) != []
