@@ -29,7 +29,7 @@
 - A link counts for the size of its file, even if that file is counted under another name too. A subfolder, a pipe or a file that can't be looked up counts for nothing.
 - A name that's defined only in an unreadable file, or by a bad header, counts as undefined. Settings below a bad header aren't checked for references, since their section has no kind.
 - Kinds, names and keys are single words, and case matters. A value is the rest of its line, trimmed, with no quoting. To refer to several sections, repeat the key.
-- A kind or a key can't have a character that doesn't show, such as a no-break or zero-width space. Only ASCII spaces and tabs indent a line or separate its words.
+- A kind or a key can't have a character that doesn't show, though a name or a value may. Those are the Braille blank (U+2800), and all that Unicode classes as a space, a separator, a control, a format character, ignorable, private or unassigned. Only ASCII spaces and tabs indent a line or separate its words.
 - Files are UTF-8, and may have CR LF line ends and a byte order mark. A comment needn't be UTF-8, and a byte there that isn't counts as no character.
 - A line is bad, even a comment, if it has a control character (U+0000 to U+001F, or U+007F to U+009F) other than a tab, or has U+2028 or U+2029. The reason says so if the line has no other fault, and a CR has a reason of its own. A CR or form feed at either end of a line is ignored.
 - Each watcher counts its versions from 1, so they don't outlive the process.

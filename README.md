@@ -169,5 +169,5 @@ A *scan* lists the config files with their sizes and times, and a *reading* read
 - That a file which seems to change during every read is reported after the third, once. That's tried against a plain model, and on an imitation of such a mount, but not on a real one.
 - The order and wording of a rejection's problems, and that none is repeated. With declarations, the whole list is compared with a plain model's, on generated files, declarations and defaults.
 - That a very long section is checked in good time. That's tried from Rust, with 900,000 settings, and so is giving defaults to 550,000 sections.
-- That a stray CR, or a character that Unicode classes as a space, a control or invisible, doesn't hide a broken reference. A Braille blank (U+2800) in a kind or key still can, if you have no declarations.
+- That a stray CR, a Braille blank (U+2800), or a character that Unicode classes as a space, a control or invisible, doesn't hide a broken reference.
 - That a pipe with a config file's name doesn't hang the watcher, and that Rust gets the values that the library returned.

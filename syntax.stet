@@ -4,7 +4,7 @@
 //     [route checkout]
 //     pool = web
 
-import unicode
+import ./characters { is_invisible }
 import ./grammar
 
 // Where something was written. Lines count from 1.
@@ -142,9 +142,7 @@ fn parse_setting(line: Str) -> Line? {
 
 // Such a kind or key looks right but matches no rule, so its references wouldn't be checked. A name
 // may have one, since a mismatch there is reported as a broken reference.
-fn has_hidden_character(word: Str) -> Bool {
-  word.chars.any(char => not unicode.is_printable(char) or unicode.is_default_ignorable(char))
-}
+fn has_hidden_character(word: Str) -> Bool { word.chars.any(is_invisible) }
 
 // A crash can leave zeros in a file, and an editor may show a Unicode line end as a new line. This
 // takes bytes, since a comment needn't be UTF-8.

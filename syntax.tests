@@ -1,3 +1,4 @@
+import unicode
 import ./helpers { all_characters, shows }
 
 fn at(line: Size) -> Place { Place { file: "a.conf", line } }
