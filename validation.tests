@@ -134,6 +134,11 @@ test "a kind or a key can't have a Braille blank, but a name or a value may" {
   expect messages([("a.conf", "[pool a\u{2800}]\n[route shop]\npool = a\u{2800}\n")]) == []
 }
 
+test "the settings below a header that follows an invisible character aren't blamed" {
+  expect messages([("a.conf", "[route a]\n\u{a0}[tier t]\npool = nope\n")])
+    == ["a.conf:2: the header has an invisible character before its `[`"]
+}
+
 test "no blank or invisible character, wherever it's put, hides a broken reference" {
   text = "# Routes\n[route shop]\npool = api\n"
   for char in all_characters().filter(is_blank) {

@@ -151,3 +151,21 @@ fn the_router_keeps_going_through_a_shortage_of_threads() {
         _ = fs::remove_file(folder.path.join("refused"));
     }
 }
+
+#[test]
+fn an_invisible_character_before_a_header_is_the_only_problem() {
+    let folder = sample("hidden-header");
+    let router = Router::start(&folder);
+    assert_eq!(router.next_line(), "applied version 1");
+
+    for hidden in ["\u{feff}", "\u{a0}", "\u{2800}", " \u{200b}"] {
+        let header = "[route checkout]";
+        folder.save("routes.conf", &ROUTES.replace(header, &format!("{hidden}{header}")));
+        assert_eq!(
+            router.next_line(),
+            "rejected: routes.conf:7: the header has an invisible character before its `[`"
+        );
+        assert_eq!(router.ask("/checkout"), "/checkout -> [10.0.1.1:443] at [500/s]");
+    }
+    router.stop();
+}
