@@ -49,6 +49,16 @@ spec fn is_visible(word: [u8]) -> Bool {
     and text.chars.all(char => is_drawn(char))
 }
 
+// The line's first character that shows is `[`.
+pub spec fn looks_like_header(line: [u8]) -> Bool {
+  text = line.trim()
+  bracket = text.find_or_end('[')
+  bracket < text.size
+    and text[..bracket].utf8() is some(before)
+    and before.size <= Size.max_items()
+    and before.chars.all(char => char == ' ' or not is_drawn(char))
+}
+
 // A plain space is drawn, as a gap. U+2800 is classed as a symbol, but only looks like a space.
 spec fn is_drawn(char: Char) -> Bool {
   unicode.is_printable(char) and not unicode.is_default_ignorable(char) and char != '\u{2800}'
@@ -76,14 +86,13 @@ pub spec fn meaning_at(lines: [List<u8>], number: Int) -> Meaning {
   if 1 <= number <= lines.size { meaning(lines[number - 1]) } else { :blank }
 }
 
-// The last line up to this one that begins with `[`, even if it's a bad header. It's 0 if none
-// does.
+// The last line up to this one that looks like a header, even a bad one. It's 0 if none does.
 pub spec fn header_above(lines: [List<u8>], number: Int) -> Int {
   decreases number
   claim 0 <= result <= max(number, 0)
 
   if not 1 <= number <= lines.size { return 0 }
-  if lines[number - 1].trim().starts_with("[") { number } else { header_above(lines, number - 1) }
+  if looks_like_header(lines[number - 1]) { number } else { header_above(lines, number - 1) }
 }
 
 // The section is the one whose header is on its line. It has just the settings below that header,

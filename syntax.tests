@@ -113,6 +113,35 @@ test "settings below a bad header don't join the section above it" {
   expect parsed.bad_lines.map(bad => bad.place) == [at(2)]
 }
 
+// The lines that are bad, and how many settings the section above the line keeps.
+fn outcome_below_section(line: [u8]) -> (List<Int>, Int) {
+  parsed = parse("a.conf", concat(["[a b]\n", line, "\nkey = 1"]))
+  (parsed.bad_lines.map(bad => Int(bad.place.line)), parsed.sections[0].settings.size)
+}
+
+test "a bracket ends the section above it just if the character before it doesn't show" {
+  for char in all_characters() {
+    if char is '\n' | '#' | '[' { continue }
+    is_indentation = char is ' ' | '\t' | '\r' | '\u{c}'
+    expect outcome_below_section("{char}[c d]")
+      == (if is_indentation { [] } else { [2] }, if shows(char) { 1 } else { 0 })
+  }
+}
+
+const unseen: List<Text> = [" ", "\t", "\r", "\u{c}", "\u{0}", "\u{a0}", "\u{2028}", "\u{feff}"]
+
+type Unseen = Int where 0 <= it < 8
+
+test "whatever follows a bracket that's the first to show, it ends the section above" (
+  before: List<Unseen>,
+  after: List<u8>,
+) {
+  prefix = before.map(index => copy unseen[index]).join("")
+  (bad_lines, kept) = outcome_below_section(concat([prefix, "[", after.replace("\n", "")]))
+  expect kept == 0
+  expect bad_lines == [2] or (bad_lines == [] and prefix.trim().is_empty())
+}
+
 type Word = pool | web | gold
 type Written = comment | setting(Word, Word)
 
