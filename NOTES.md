@@ -19,6 +19,7 @@
 13. In every config that my server gets, each section has every key that has a default in its kind.
 14. A default never replaces, or adds to, a value that I wrote.
 15. No file with a zero byte is applied, and no written value reaches my server with a control character other than a tab.
+16. A line whose first character that shows is `[` always ends the section above it.
 
 ## Other rules
 - The set is the files directly in the folder whose names end in `.conf` and don't begin with a dot. No other file is read, counts toward the size, or restarts the wait.
@@ -32,6 +33,7 @@
 - A kind or a key can't have a character that doesn't show, though a name or a value may. Those are the Braille blank (U+2800), and all that Unicode classes as a space, a separator, a control, a format character, ignorable, private or unassigned. Only ASCII spaces and tabs indent a line or separate its words.
 - Files are UTF-8, and may have CR LF line ends and a byte order mark. A comment needn't be UTF-8, and a byte there that isn't counts as no character.
 - A line is bad, even a comment, if it has a control character (U+0000 to U+001F, or U+007F to U+009F) other than a tab, or has U+2028 or U+2029. The reason says so if the line has no other fault, and a CR has a reason of its own. A CR or form feed at either end of a line is ignored.
+- If a line's first character that shows is `[`, and anything but indentation comes before that, it's a bad header, and the reason mentions an invisible character. A byte order mark at the very start of a file is fine. A byte that isn't UTF-8 is taken to show, as it does in most editors.
 - Each watcher counts its versions from 1, so they don't outlive the process.
 - Every change that settles on valid files gets a new version, even a `touch`, a `chmod` or a return to earlier contents. A rejected set uses up no version.
 - A file that's added and removed again before the folder goes quiet restarts the wait, but isn't a change, so the server hears nothing.

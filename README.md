@@ -134,6 +134,7 @@ A *scan* lists the config files with their sizes and times, and a *reading* read
 - It fits the declarations, if there are any. It has every required kind and key, no undeclared one, no repeat of a key that may not repeat, and only allowed values.
 - Apart from defaults, it has just the sections and settings that are written in the files that were read, in order, each with its file and line. grammar.stet says what a line means, and shares no code with the parser.
 - None of those files has a zero byte, and no written value has a control character other than a tab, or has U+2028 or U+2029. A default is whatever your server declared.
+- A line whose first character that shows is `[` ends the section above it, even if it's a bad header. So no setting below it is given to that section, or blamed on it.
 - Those are all the config files that the scan listed, even empty ones, each read up to the size that the scan saw. If one can't be read, the set is rejected.
 - Once it had been read, each file was still the very file that the scan saw, with the same size and times. So a link that's swapped and swapped back can't slip in another file.
 - Each section has every key that has a default in its kind, and a key that has its default has no other value. The defaults are just those of the keys that the section doesn't set. They follow its written settings in the order declared, with the values as given and the header's file and line, and only they are marked as defaults.

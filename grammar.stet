@@ -23,6 +23,7 @@ pub spec fn meaning(line: [u8]) -> Meaning {
 pub spec fn form(line: [u8]) -> Meaning {
   opaque
   text = line.trim()
+  if looks_like_header(line) and text[0] != '[' { return :bad(:hidden_before_header) }
   if text.has('\r') { return :bad(:stray_carriage_return) }
   if text.size == 0 or text[0] == '#' { return :blank }
   if text.utf8() is none { return :bad(:not_utf8) }

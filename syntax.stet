@@ -31,6 +31,7 @@ pub type LineFault =
   | hidden_character
   | stray_carriage_return
   | control_character
+  | hidden_before_header
 
 LineFault is Shown {
   fn text(self) -> Text {
@@ -42,6 +43,7 @@ LineFault is Shown {
       :hidden_character => "the kind or key has an invisible character, such as a no-break space"
       :stray_carriage_return => "the line has a CR in it, but lines have to end with LF or CR LF"
       :control_character => "the line has a control character or a Unicode line end"
+      :hidden_before_header => "the header has an invisible character before its `[`"
     }
   }
 }
@@ -88,7 +90,7 @@ pub fn parse(file: Str, contents: [u8]) -> Parsed {
       }
       :bad(fault) => {
         parsed.bad_lines.push(BadLine { place, fault })
-        if line.trim().starts_with("[") { scope = :bad_section }
+        if looks_like_header(line) { scope = :bad_section }
       }
     }
   }
@@ -112,6 +114,9 @@ fn parse_line(bytes: [u8]) -> Line {
   }
 
   trimmed = bytes.trim()
+  if looks_like_header(bytes) and not trimmed.starts_with("[") {
+    return :bad(:hidden_before_header)
+  }
 
   // An editor may show what follows a CR as a line of its own, even after a comment.
   if trimmed.has('\r') { return :bad(:stray_carriage_return) }
@@ -122,6 +127,16 @@ fn parse_line(bytes: [u8]) -> Line {
   } else {
     parse_setting(line) else :bad(:bad_setting)
   }
+}
+
+// Whether the line's first character that shows is `[`. The rest of it needn't be UTF-8.
+fn looks_like_header(line: [u8]) -> Bool {
+  claim result == grammar.looks_like_header(line)
+
+  (before, after) = line.trim().cut('[')
+  after is not none
+    and before.utf8() is some(text)
+    and text.chars.all(char => char == ' ' or is_invisible(char))
 }
 
 fn parse_header(line: Str) -> Line? {

@@ -128,6 +128,16 @@ test "a bracket ends the section above it just if the character before it doesn'
   }
 }
 
+test "an invisible character before a header is the reason, whatever else is wrong" {
+  line = each("\u{feff}\u{feff}[a b]", " \u{feff}[a b]", "\u{0}[a", "\u{a0}\r[a b]")
+  expect faults(line) == [(1, :hidden_before_header)]
+  expect faults(concat([line, [0xff]])) == [(1, :hidden_before_header)]
+}
+
+test "a byte that isn't UTF-8 shows, so a bracket after it begins no header" {
+  expect outcome_below_section(concat([[0xe9], "[0] = 1"])) == ([2], 1)
+}
+
 const unseen: List<Text> = [" ", "\t", "\r", "\u{c}", "\u{0}", "\u{a0}", "\u{2028}", "\u{feff}"]
 
 type Unseen = Int where 0 <= it < 8
