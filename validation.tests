@@ -179,6 +179,25 @@ test "a form feed at a line's end, a Latin-1 comment and other invisible charact
     == [Setting { key: "note", value, place: Place { file: "a.conf", line: 4 } }]
 }
 
+test "a line end in a file's name prints as an escape, but the name is kept as it is" {
+  files = [("pools.conf", "[pool web]\n"), ("x\ny.conf", "[pool web]\n")]
+  expect messages(files) == [`x\ny.conf:1: pool "web" is already defined at pools.conf:1`]
+  expect check_texts(files).problems is [:duplicate(again)] and again.place.file == "x\ny.conf"
+}
+
+test "a CR in the kind that a rule refers to prints as an escape" {
+  rule = ReferenceRule { from_kind: "route", key: "pool", to_kind: "po\rol" }
+  file = File { name: "a.conf", contents: copy "[route r]\npool = x\n".bytes }
+  expect check(Snapshot { files: [file] }, [rule]).problems.map(problem => "{problem}")
+    == [`a.conf:2: po\rol "x" isn't defined`]
+}
+
+test "an invisible character prints as its code, and a space or an accent as it is" {
+  (name, printed) = each(("web\u{200b}", `web\u{200b}`), ("café au lait", "café au lait"))
+  expect messages([("a.conf", "[pool web]\n[route r]\npool = {name}\n")])
+    == ["a.conf:3: pool \"{printed}\" isn't defined"]
+}
+
 // Declares routes whose keys all name tiers, and have these defaults.
 fn messages_with_defaults(text: Str, defaults: [(Str, Str)]) -> List<Text> {
   keys = defaults.map(((key, value)) => DeclaredKey { ..optional_key(key), default: value })
