@@ -31,6 +31,9 @@ pub type Problem =
 
 Problem is Shown {
   fn text(self) -> Text {
+    // Whatever a name or a value holds, it can't add a line to the log or steer a terminal.
+    claim every char in result.chars { not is_control_or_line_end(char) }
+
     match self {
       :broken_reference(broken) =>
         "{broken.place}: {broken.kind} {quoted(broken.name)} isn't defined"
@@ -47,6 +50,10 @@ Problem is Shown {
       :breach(breach) => "{breach}"
     }
   }
+}
+
+spec fn is_control_or_line_end(char: Char) -> Bool {
+  char is '\u{0}'..='\u{1f}' | '\u{7f}'..='\u{9f}' | '\u{2028}' | '\u{2029}'
 }
 
 // The set may be applied only if it has no problems. The sections have their defaults.

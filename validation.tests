@@ -1,5 +1,5 @@
 import ./declarations { Allowed, DeclaredKey, optional_key }
-import ./helpers { all_characters, is_blank }
+import ./helpers { all_characters, is_blank, shows }
 import ./snapshot { File }
 
 const route_rules: List<ReferenceRule> = [
@@ -196,6 +196,52 @@ test "an invisible character prints as its code, and a space or an accent as it 
   (name, printed) = each(("web\u{200b}", `web\u{200b}`), ("café au lait", "café au lait"))
   expect messages([("a.conf", "[pool web]\n[route r]\npool = {name}\n")])
     == ["a.conf:3: pool \"{printed}\" isn't defined"]
+}
+
+// Each kind of problem that quotes anything, with `word` wherever it can go.
+fn problems_about(word: Str) -> List<Problem> {
+  place = Place { file: word, line: 1 }
+  [
+    :broken_reference(Reference { place, kind: word, name: word }),
+    :duplicate(Duplicate { place, kind: word, name: word, first: place }),
+    :bad_line(BadLine { place, fault: :bad_header }),
+    :unreadable(Unreadable { file: word, reason: :denied }),
+    :unreadable(Unreadable { file: word, reason: :changed }),
+    :too_large(TooLarge { total: 2, limit: 1, largest: word }),
+    :breach(:missing_kind(word)),
+    :breach(:unknown_kind(place, word)),
+    :breach(:missing_key(place, word, word)),
+    :breach(:unknown_key(place, word, word)),
+    :breach(:repeated_key(place, word, 1)),
+    :breach(:bad_value(place, word, word, :words([word]))),
+  ]
+}
+
+// A server may print a breach or a place by itself, and prints a refused declaration too.
+fn messages_about(word: Str) -> List<Text> {
+  problems = problems_about(word)
+  problems.map(problem => "{problem}")
+    + problems.filter_map(problem => if problem is :breach(breach) { "{breach}" } else { none })
+    + ["{Place { file: word, line: 1 }}", "{declarations.BadDeclaration.key_twice(word, word)}"]
+}
+
+test "wherever a character is quoted, it prints as itself just if it shows or is a space" {
+  for chars in all_characters().chunks(64) {
+    word = chars.map(char => "{char}").join("")
+    printed = chars.map(char => match char {
+      '\n' => `\n`
+      '\r' => `\r`
+      _ if char == ' ' or shows(char) => "{char}"
+      else => "\\u\{{Int(char).to_radix(16, 1)}\}"
+    })
+
+    expect messages_about(word)
+      == messages_about("@").map(message => message.replace("@", printed.join("")))
+  }
+}
+
+test "any problem prints as nothing but spaces and characters that show" (problem: Problem) {
+  expect "{problem}".chars.all(char => char == ' ' or shows(char))
 }
 
 // Declares routes whose keys all name tiers, and have these defaults.
