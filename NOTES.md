@@ -20,6 +20,7 @@
 14. A default never replaces, or adds to, a value that I wrote.
 15. No file with a zero byte is applied, and no written value reaches my server with a control character other than a tab.
 16. A line whose first character that shows is `[` always ends the section above it.
+17. Each problem prints as one line, with no control character in it.
 
 ## Other rules
 - The set is the files directly in the folder whose names end in `.conf` and don't begin with a dot. No other file is read, counts toward the size, or restarts the wait.
@@ -34,6 +35,7 @@
 - Files are UTF-8, and may have CR LF line ends and a byte order mark. A comment needn't be UTF-8, and a byte there that isn't counts as no character.
 - A line is bad, even a comment, if it has a control character (U+0000 to U+001F, or U+007F to U+009F) other than a tab, or has U+2028 or U+2029. The reason says so if the line has no other fault, and a CR has a reason of its own. A CR or form feed at either end of a line is ignored.
 - If a line's first character that shows is `[`, and anything but indentation comes before that, it's a bad header, and the reason mentions an invisible character. A byte order mark at the very start of a file is fine. A byte that isn't UTF-8 is taken to show, as it does in most editors.
+- In a printed problem, place or refused declaration, LF shows as `\n` and CR as `\r`. Any other character that doesn't show, apart from a plain space, prints as its code in lowercase hex, as in `\u{200b}`, or `\u{9}` for a tab. A backslash prints as it is. The names and values that the server reads from a problem aren't escaped.
 - Each watcher counts its versions from 1, so they don't outlive the process.
 - Every change that settles on valid files gets a new version, even a `touch`, a `chmod` or a return to earlier contents. A rejected set uses up no version.
 - A file that's added and removed again before the folder goes quiet restarts the wait, but isn't a change, so the server hears nothing.
@@ -60,7 +62,6 @@
 - A section with problems still defines its name, and counts for its kind. Sections that duplicate each other are each checked alone.
 - A bad line, a bad header or an unreadable file supplies no key and no section, so required kinds are missing even if no file can be read. Settings below a bad header aren't checked.
 - If the set is too large, or the folder is unreadable or has no config files, that's the only problem.
-- Each problem prints as one line, so a line end in a declared name, word or default prints as `\n` or `\r`.
 - Checking takes time roughly in proportion to the size of the files, even if one section has 200,000 settings.
 
 ## Defaults

@@ -65,6 +65,7 @@ async fn watch() -> Result<(), Box<dyn std::error::Error>> {
 
 - `next` runs on any executor, and polls only while it's awaited. It's safe to drop, as in a `select!`, since the next call carries on from there. `current` returns the config that's in force.
 - `next` starts a thread for its timer. If it can't, as at a container's limit on tasks, the call fails with `Aborted`, and `handles_closed` is false. The config stays in force, so pause and call again, as above.
+- A problem prints as one line, with an escape such as `\n` or `\u{200b}` for each character that doesn't show. Its fields hold the real names and values, so escape any that you log yourself.
 - The files may add up to 8 MiB. A larger set is rejected without being read. For another limit, pass it in bytes to `Watcher::with_size_limit`, after the same arguments.
 - Scanning, reading and checking block the thread that awaits. At 8 MiB, that took about 0.5 s and 330 MB for valid files, and 1.7 s and 1.3 GB for nothing but bad lines, so give a large config a thread of its own. Choose a limit whose files fit in memory, since running out ends the watcher, or the process.
 - Choose a quiet interval that's longer than a tick of the disk's clock, which is 2 s on FAT. Two writes of the same size in one tick look like one.
@@ -141,6 +142,7 @@ A *scan* lists the config files with their sizes and times, and a *reading* read
 - If a set is within the size limit, a rejection lists every broken reference, duplicate section and bad line, with its file and line, every unreadable file, with its reason, and every breach of the declarations. It lists nothing else. If the folder is unreadable or has no config files, it says only that. A set with none of those faults is applied.
 - That list takes nothing from an unreadable file, or from a section whose header is bad. So their broken references show only once they're mended, and until then their names count as undefined.
 - A set is called too large if its listed sizes add up to more than the limit, and only then. It isn't read, and its rejection gives nothing but the total, the limit and the first of the largest files. No applied set is over the limit.
+- A printed problem has no control character, and no U+2028 or U+2029, whatever it quotes. How each is spelled out is only tested.
 - Each applied config's version is one more than the last, and `current` returns that config until the next is applied. A rejected set or a canceled call leaves it in force.
 - Declarations are refused just when they have one of the mistakes that NOTES.md lists, and the mistake that's given is one that they have. A watcher's declarations never change.
 

@@ -7,5 +7,39 @@ const braille_blank = '\u{2800}'
 
 // A plain space doesn't count, since it is what it looks like.
 pub fn is_invisible(char: Char) -> Bool {
+  claim if is_control_or_line_end(char) { result }
+
   not unicode.is_printable(char) or unicode.is_default_ignorable(char) or char == braille_blank
+}
+
+// Spells out each invisible character, so that the text prints as one line and hides nothing. A
+// backslash is left alone, so escaping twice changes nothing more.
+pub fn escaped(text: Str) -> Text {
+  claim every char in result.chars { not is_control_or_line_end(char) }
+
+  // A rejection can have millions of problems, and most are plain ASCII.
+  if text.bytes.all(byte => ' ' <= byte <= '~') { return text }
+
+  var printed = ""
+  for char in text.chars {
+    invariant every done in printed.chars { not is_control_or_line_end(done) }
+
+    if is_invisible(char) { printed.add(escape(char)) } else { printed.push_char(char) }
+  }
+
+  printed
+}
+
+fn escape(char: Char) -> Text {
+  claim every written in result.chars { not is_control_or_line_end(written) }
+
+  match char {
+    '\n' => `\n`
+    '\r' => `\r`
+    else => "\\u\{{Int(char).hex(1)}\}"
+  }
+}
+
+pub spec fn is_control_or_line_end(char: Char) -> Bool {
+  char is '\u{0}'..='\u{1f}' | '\u{7f}'..='\u{9f}' | '\u{2028}' | '\u{2029}'
 }

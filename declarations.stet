@@ -1,5 +1,6 @@
 // The kinds of section that a server understands, and their keys.
 
+import ./characters { escaped }
 import ./validation { ReferenceRule }
 
 // If a kind is required, the set has to have at least one section of it.
@@ -226,5 +227,4 @@ spec fn is_mistake_in(mistake: BadDeclaration, kind: DeclaredKind) -> Bool {
 
 pub fn key_of(kind: Str, key: Str) -> Text { "key {quoted(key)} of kind {quoted(kind)}" }
 
-// What a server declares may have a line end in it, and a message has to stay on one line.
-pub fn quoted(word: Str) -> Text { "\"{word.replace("\n", `\n`).replace("\r", `\r`)}\"" }
+pub fn quoted(word: Str) -> Text { "\"{escaped(word)}\"" }

@@ -4,14 +4,14 @@
 //     [route checkout]
 //     pool = web
 
-import ./characters { is_invisible }
+import ./characters { escaped, is_invisible }
 import ./grammar
 
 // Where something was written. Lines count from 1.
 pub data Place { file: Text, line: Size }
 
 Place is Shown {
-  fn text(self) -> Text { "{@file}:{@line}" }
+  fn text(self) -> Text { "{escaped(@file)}:{@line}" }
 }
 
 // A `key = value` line, or the default of a key that its section doesn't set. A default has the

@@ -1,6 +1,7 @@
 // Checks a set of config files as a whole.
 
 import ./breaches { Breach, find_breaches, fit, is_breach }
+import ./characters { escaped, is_control_or_line_end }
 import ./declarations { DeclaredKind, are_sound, quoted }
 import ./defaults {
   add_defaults, are_filled_in, as_written, defaults_stand_alone, have_no_defaults,
@@ -34,7 +35,7 @@ Problem is Shown {
     // Whatever a name or a value holds, it can't add a line to the log or steer a terminal.
     claim every char in result.chars { not is_control_or_line_end(char) }
 
-    match self {
+    escaped(match self {
       :broken_reference(broken) =>
         "{broken.place}: {broken.kind} {quoted(broken.name)} isn't defined"
       :duplicate(again) =>
@@ -48,12 +49,8 @@ Problem is Shown {
         "the files add up to {total.text().with_commas()} bytes, "
           + "over the limit of {limit.with_commas()}, and the largest is {largest}"
       :breach(breach) => "{breach}"
-    }
+    })
   }
-}
-
-spec fn is_control_or_line_end(char: Char) -> Bool {
-  char is '\u{0}'..='\u{1f}' | '\u{7f}'..='\u{9f}' | '\u{2028}' | '\u{2029}'
 }
 
 // The set may be applied only if it has no problems. The sections have their defaults.
