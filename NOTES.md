@@ -1,7 +1,7 @@
 # Notes
 
 ## Open questions
-- **What if a default names a section that isn't defined,** as when a route has no `tier` and there's no `[tier free]`? The set is rejected with a broken reference at that route's header, though it would be valid with no declarations. Applying it would break rule 1 with the default, and rule 13 without it. So in rule 11, such files are taken not to fit.
+None.
 
 ## Rules that must always hold
 1. My server never gets a config that refers to a name that isn't defined in that same config.
@@ -69,7 +69,7 @@
 - Defaults follow the section's written settings, in the order that their keys are declared. Each has the file and line of the section's header, and is marked as a default.
 - A section that sets the key gets no default for it, even if the key may repeat. A bad value, even an empty one, is still a problem.
 - Defaults add no sections, and count for nothing toward the size limit.
-- A default is checked as a reference in each section that gets it, even one with other problems, and nowhere else. If it's broken, it's listed at the header, after any duplicate there, in the order declared. Two defaults of one section that name the same missing section are one problem.
+- A default is checked as a reference in each section that gets it, even one with other problems, and nowhere else. If it's broken, the set is rejected, and it's listed at the header, after any duplicate there, in the order declared. Two defaults of one section that name the same missing section are one problem.
 
 ## Known limits
 - Files that were read aren't read again while their stamps are unchanged. So a write through a memory mapping can be missed until the next edit.
@@ -77,3 +77,16 @@
 - A watcher with no declarations checks only references, so it applies `Pool = api` or `pol = api` as it is.
 - A declared kind, key or word that no file could hold, such as a key with a space in it, isn't refused. It never matches, so such a kind or key is always missing if it's required, and such a key always gets its default if it has one.
 - Each bad value gives all of its key's words, so a rejection with many of them takes a lot of memory if the list is long.
+- A `#` after a value is part of the value, and a value of nothing but U+200B counts as text that isn't empty.
+- Commenting out a header gives its settings to the section above. Declarations catch that only if a key is unknown there, or may not repeat.
+- A broken reference on a bad line, below a bad header or in an unreadable file is listed only once that's mended, despite rule 2.
+- A font may draw nothing for a character that's taken to show, such as U+1D159. With no declarations, one in a kind or key can hide a broken reference.
+- A change that comes and goes between two calls, or during a call that fails for want of a thread, doesn't restart the wait. So a file that's renamed away at two scans, a quiet interval apart, is taken as gone.
+- Pointing a link from one missing target to another gets no answer. Nor does pointing the folder's link between two empty releases, or two whose files are hard links to each other.
+- An absolute link inside a folder that's itself a link is refused if the folder's path has `..` or `.` in it, as in `../current`.
+- If the working directory is a release link, a relative path keeps to that release. Give the link's absolute path instead.
+- A `.conf` file that keeps growing, or a subfolder with such a name that keeps getting files, holds up every update, even the one that says what's wrong with it.
+- A file that's under another process's write lease blocks the awaiting thread until the system breaks the lease, usually after 45 s.
+- A waker that panics leaves every watcher in the process unwoken from then on.
+- The size limit bounds memory only loosely. At 8 MiB, very short settings took 1.2 GB, and bad lines in a file with a 255-byte name took 5.3 GB.
+- Very large declarations are slow. 100,000 sections took 30 s with 40,000 kinds, and 900,000 settings took 25 s with 500 references that have defaults.

@@ -72,6 +72,7 @@ async fn watch() -> Result<(), Box<dyn std::error::Error>> {
 - Have tools save by writing a new file and renaming it. A file that's left half written for a quiet interval is taken as it is, and a write through a memory mapping may not be seen.
 - A relative path is taken from the working directory when the watcher is made, so your server may change directory afterwards. If that directory can't be found, `new` fails with `NoWorkingDirectory`.
 - A watcher from `new` or `with_size_limit` checks only references. To reject a route with no `pool` at all, a misspelled key, or a value that should be a number, declare your kinds.
+- NOTES.md ends with the known limits, such as that a `#` after a value is part of it.
 
 ## Declaring your kinds
 List every kind of section that your server understands, with its keys, and make the watcher with `with_kinds`.
@@ -126,7 +127,7 @@ Give an optional key a `default`, as `balance` has above, and your server needs 
 - Defaults count for nothing toward the size limit, but each section has its own copies. 8 MiB of bare headers took about 0.5 s and 330 MB with no defaults, 1.1 s and 820 MB with one, and 4.4 s and 3.8 GB with ten. If a kind has many, lower the size limit.
 
 ## What's proved
-The proofs take the system's answers as given: the folder's names, each file's metadata and bytes, and the clock. So they can't tell a finished file from one that was cut short. They don't cover running out of memory, which loses the watcher and its config.
+The proofs take the system's answers as given: the folder's names, each file's metadata and bytes, and the clock. So they can't tell a finished file from one that was cut short. They don't cover a call that's aborted. Running out of memory can lose the watcher and its config, and surviving a shortage of threads is only tested.
 
 A *scan* lists the config files with their sizes and times, and a *reading* reads them all. Scans happen only while `next` is awaited, and a change counts only if a scan or a reading sees it.
 
@@ -134,10 +135,10 @@ A *scan* lists the config files with their sizes and times, and a *reading* read
 - An applied config defines every name that it refers to, even by a default, in a section of the right kind, and none twice. A setting is a reference only if one of your rules has its kind and key, spelled exactly.
 - It fits the declarations, if there are any. It has every required kind and key, no undeclared one, no repeat of a key that may not repeat, and only allowed values.
 - Apart from defaults, it has just the sections and settings that are written in the files that were read, in order, each with its file and line. grammar.stet says what a line means, and shares no code with the parser.
-- None of those files has a zero byte, and no written value has a control character other than a tab, or has U+2028 or U+2029. A default is whatever your server declared.
-- A line whose first character that shows is `[` ends the section above it, even if it's a bad header. So no setting below it is given to that section, or blamed on it.
 - Those are all the config files that the scan listed, even empty ones, each read up to the size that the scan saw. If one can't be read, the set is rejected.
 - Once it had been read, each file was still the very file that the scan saw, with the same size and times. So a link that's swapped and swapped back can't slip in another file.
+- No file with a zero byte is applied. No written value has a control character other than a tab, or has U+2028 or U+2029. A default is whatever your server declared.
+- A line whose first character that shows is `[` ends the section above it, even if it's a bad header. So no setting below it is given to that section. Which characters show is taken from Stet's Unicode tables, with U+2800 as one more that doesn't.
 - Each section has every key that has a default in its kind, and a key that has its default has no other value. The defaults are just those of the keys that the section doesn't set. They follow its written settings in the order declared, with the values as given and the header's file and line, and only they are marked as defaults.
 - If a set is within the size limit, a rejection lists every broken reference, duplicate section and bad line, with its file and line, every unreadable file, with its reason, and every breach of the declarations. It lists nothing else. If the folder is unreadable or has no config files, it says only that. A set with none of those faults is applied.
 - That list takes nothing from an unreadable file, or from a section whose header is bad. So their broken references show only once they're mended, and until then their names count as undefined.

@@ -1,4 +1,5 @@
 # Reviews
+Each review describes the commit that it names. The findings that still stand are among NOTES.md's known limits.
 
 ## 2027-01-07, at 88f87ae
 I called a release build from Rust, on real folders, and ran the toy router. I tried:
