@@ -22,8 +22,6 @@ pub fn escaped(text: Str) -> Text {
 
   var printed = ""
   for char in text.chars {
-    invariant every done in printed.chars { not is_control_or_line_end(done) }
-
     if is_invisible(char) { printed.add(escape(char)) } else { printed.push_char(char) }
   }
 

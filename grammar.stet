@@ -153,12 +153,6 @@ pub spec fn has_faults_of(bad_lines: [BadLine], file: Str, lines: [List<u8>], un
     }
 }
 
-pub proof fn value_has_no_control(line: [u8]) {
-  claim if meaning(line) is :setting(_, value) { not has_control(value) }
-
-  unfold form(line)
-}
-
 // The first line that has a zero byte. Whatever else that line has, it has a fault.
 pub spec fn line_with_zero(contents: [u8]) -> Int {
   require contents.has(0)

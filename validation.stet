@@ -302,8 +302,6 @@ proof fn written_values_have_no_control(sections: [Section], files: [File]) {
     written_values_have_no_control(sections[..start], files[..files.size - 1])
     prove every line in lines {
       if grammar.meaning(line) is :setting(_, value) { not grammar.has_control(value) }
-    } by {
-      grammar.value_has_no_control(line)
     }
 
     prove have_no_control_in_values(sections[start..])
