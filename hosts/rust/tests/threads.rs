@@ -184,6 +184,16 @@ impl Case {
     }
 }
 
+fn at_once<T: Send, R: Send>(
+    items: impl IntoIterator<Item = T>,
+    work: impl Fn(T) -> R + Sync,
+) -> Vec<R> {
+    thread::scope(|scope| {
+        let threads: Vec<_> = items.into_iter().map(|item| scope.spawn(|| work(item))).collect();
+        threads.into_iter().map(|thread| thread.join().unwrap()).collect()
+    })
+}
+
 /// Each watcher has taken its own three steps. Their calls are all under way at once, and the
 /// shortage meets each either at its first wait, or at a later one.
 #[test]
@@ -192,7 +202,7 @@ fn a_shortage_at_any_point_loses_and_repeats_nothing() {
     let _turn = take_turn();
     for is_midway in [false, true] {
         let steps = |n: usize| vec![STEPS[n / 16], STEPS[n / 4 % 4], STEPS[n % 4]];
-        let mut cases: Vec<_> = (0..64).map(|n| Case::new(&format!("any-{n}"), steps(n))).collect();
+        let mut cases = at_once(0..64, |n| Case::new(&format!("any-{n}"), steps(n)));
 
         let mut calls = Vec::new();
         for Case { watcher, expected, folder, .. } in &mut cases {
@@ -216,12 +226,12 @@ fn a_shortage_at_any_point_loses_and_repeats_nothing() {
             }
         });
 
-        for mut case in cases {
+        at_once(cases, |mut case| {
             assert_eq!(case.watcher.current().unwrap(), case.expected.in_force, "{:?}", case.steps);
             case.catch_up();
             case.call_for(QUIET * 2);
             case.expected.save(&case.folder, true);
             case.catch_up();
-        }
+        });
     }
 }
