@@ -4,7 +4,7 @@ import sim
 import system { FakeDisk, FsError }
 import tasks
 import unix { FileInfo, Metadata }
-import ./declarations { Allowed, kinds_with_defaults, router_kinds, router_rules }
+import ./declarations { Allowed, kinds_with_defaults, required_key, router_kinds, router_rules }
 import ./syntax { Place, Setting }
 
 with Fs, Disk, FileInfo, FileControl = FakeDisk.new()
@@ -282,6 +282,16 @@ test "a bad line supplies no key, and a section with problems still defines its 
     `pools.conf:1: key "server" of kind "pool" is missing`,
     "pools.conf:2: expected `key = value`",
     `pools.conf:3: key "balance" can't be "Least_busy": expected "round_robin" or "least_busy"`,
+  ])
+}
+
+test "the settings below a bad header supply no key, and aren't checked" {
+  pool = DeclaredKind { name: "pool", is_required: false, keys: [required_key("server")] }
+  Fs.write_file("conf/a.conf", "[pool a]\n\u{a0}[pool b]\nserver = b:80\nsrever = c:80\n")
+  var watcher = Watcher.with_kinds("conf", [], test_timing, default_size_limit, [pool])
+  watcher.expect_problems([
+    `a.conf:1: key "server" of kind "pool" is missing`,
+    "a.conf:2: the header has an invisible character before its `[`",
   ])
 }
 

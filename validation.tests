@@ -79,6 +79,19 @@ test "a rule that's given twice doesn't repeat a problem" {
   expect check(Snapshot { files: [file] }, route_rules + route_rules).problems.size == 1
 }
 
+test "a key that two rules name has to resolve under both" {
+  rules =
+    ["tier", "pool"].map(kind => ReferenceRule { from_kind: "route", key: "pool", to_kind: kind })
+  (sections, expected): (Str, List<Text>) = each(
+    ("", [`a.conf:2: tier "web" isn't defined`, `a.conf:2: pool "web" isn't defined`]),
+    ("[pool web]\n", [`a.conf:2: tier "web" isn't defined`]),
+    ("[pool web]\n[tier web]\n", []),
+  )
+
+  file = File { name: "a.conf", contents: concat(["[route shop]\npool = web\n", sections]) }
+  expect check(Snapshot { files: [file] }, rules).problems.map(problem => "{problem}") == expected
+}
+
 test "a key is a reference only in the kind of section that its rule names" {
   expect messages([("a.conf", "[tier gold]\npool = nowhere")]) == []
 }
@@ -168,6 +181,11 @@ test "a comment can't have a control character or a Unicode line end" {
     == ["a.conf:1: {control_reason}"]
   expect messages([("a.conf", "[pool web]\n# The sec{"\u{0}".repeat(40)}")])
     == ["a.conf:2: {control_reason}"]
+}
+
+test "a vertical tab isn't trimmed from a line, but a form feed is" {
+  expect messages([("a.conf", "[pool web]\nserver = a\u{b}\n\u{b}\nserver = b\u{c}\n")])
+    == ["a.conf:2: {control_reason}", "a.conf:3: expected `key = value`"]
 }
 
 test "a form feed at a line's end, a Latin-1 comment and other invisible characters are fine" {

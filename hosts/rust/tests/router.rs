@@ -105,6 +105,23 @@ fn requests_use_the_last_good_config() {
 }
 
 #[test]
+fn a_route_may_have_several_prefixes_and_pools() {
+    let folder = sample("several");
+    folder.save(
+        "more.conf",
+        "[route both]\nprefix = /a\nprefix = /checkout/b\npool = payments\npool = web\n",
+    );
+    let router = Router::start(&folder);
+    assert_eq!(router.next_line(), "applied version 1");
+    for path in ["/a1", "/checkout/b"] {
+        let expected = format!("{path} -> [10.0.1.1:443, 10.0.0.1:80, 10.0.0.2:80] at [10/s]");
+        assert_eq!(router.ask(path), expected);
+    }
+    assert_eq!(router.ask("/checkout/c"), "/checkout/c -> [10.0.1.1:443] at [500/s]");
+    router.stop();
+}
+
+#[test]
 fn a_file_that_ends_in_zeros_does_not_go_live() {
     let folder = sample("zeros");
     let router = Router::start(&folder);

@@ -4,7 +4,7 @@ mod common;
 use common::Folder;
 use std::ffi::OsStr;
 use std::future::Future;
-use std::os::unix::{ffi::OsStrExt, fs::symlink};
+use std::os::unix::{ffi::OsStrExt, fs::symlink, fs::PermissionsExt};
 use std::pin::pin;
 use std::sync::{Mutex, MutexGuard, PoisonError};
 use std::task::{Context, Poll, Waker};
@@ -95,6 +95,18 @@ fn a_half_done_rename_is_rejected_until_it_is_finished() {
 }
 
 #[test]
+fn files_are_taken_in_the_order_of_their_names_bytes() {
+    let folder = Folder::new("order");
+    for (file, pool) in
+        [("a.conf", "a"), ("B.conf", "b"), ("10.conf", "ten"), ("9.conf", "nine"), ("c.CONF", "c")]
+    {
+        folder.save(file, &format!("[pool {pool}]\n"));
+    }
+    let config = applied(&mut watch(&folder));
+    assert_eq!((config.version, names(&config)), (1, vec!["ten", "nine", "b", "a"]));
+}
+
+#[test]
 fn no_update_is_lost_when_calls_are_dropped() {
     let folder = Folder::new("dropped");
     let mut watcher = watch(&folder);
@@ -155,6 +167,23 @@ fn an_edit_that_keeps_the_size_and_the_modified_time_is_noticed() {
     fs::write(&file, "[pool two]").unwrap();
     fs::File::open(&file).unwrap().set_modified(modified).unwrap();
     assert_eq!(names(&applied(&mut watcher)), ["two"]);
+}
+
+#[test]
+fn a_change_of_permissions_is_a_new_version_and_each_watcher_counts_its_own() {
+    let folder = Folder::new("chmod");
+    let chmod = |mode| {
+        fs::set_permissions(folder.path.join("a.conf"), fs::Permissions::from_mode(mode)).unwrap()
+    };
+    folder.save("a.conf", "[pool web]\n");
+    chmod(0o644);
+    let mut watcher = watch(&folder);
+    let first = applied(&mut watcher);
+    assert_eq!((first.version, names(&first)), (1, vec!["web"]));
+
+    chmod(0o600);
+    assert_eq!(applied(&mut watcher), Config { version: 2, ..first.clone() });
+    assert_eq!(applied(&mut watch(&folder)), first);
 }
 
 /// Kubernetes updates a mounted ConfigMap in this way.
@@ -244,6 +273,22 @@ fn a_subfolder_is_unreadable_and_adds_nothing_to_the_size() {
         panic!("expected one problem")
     };
     assert_eq!(problem.to_string(), "old.conf can't be read: it's a folder");
+}
+
+#[test]
+fn a_link_to_another_config_file_counts_as_a_second_copy() {
+    let folder = Folder::new("twice");
+    folder.save("a.conf", "[pool web]\n");
+    symlink("a.conf", folder.path.join("b.conf")).unwrap();
+    for (size_limit, message) in [
+        (21, "the files add up to 22 bytes, over the limit of 21, and the largest is a.conf"),
+        (22, r#"b.conf:1: pool "web" is already defined at a.conf:1"#),
+    ] {
+        let [problem] = &rejected(&mut watch_up_to(&folder, size_limit))[..] else {
+            panic!("expected one problem")
+        };
+        assert_eq!(problem.to_string(), message);
+    }
 }
 
 #[test]
