@@ -5,7 +5,8 @@ import system
 import ./declarations { BadDeclaration, DeclaredKind, are_sound, check_declarations, is_mistake }
 import ./defaults { as_written }
 import ./folder { ConfigFolder, NoWorkingDirectory, RealFolder, make_absolute }
-import ./poller { Poller, SizeLimit, Timing }
+import ./poller { Poller, Timing }
+import ./reader { SizeLimit }
 import ./snapshot { Snapshot }
 import ./syntax { Section }
 import ./validation {

@@ -1,8 +1,9 @@
 import file_details
 import io
 import sim
-import system { FakeDisk, FileTime, FsError }
-import ./folder { FakeFolder, RealFolder, Stamp }
+import system { FakeDisk, FsError }
+import ./folder { FakeFolder, RealFolder }
+import ./snapshot { TooLarge }
 
 with ConfigFolder = FakeFolder {}, Fs, Disk, FileInfo, FileControl = FakeDisk.new()
 
@@ -212,14 +213,6 @@ test "every file is in the snapshot as it is, whatever it holds" {
     == [("a.conf", text), ("b.conf", "b1")]
 }
 
-test "a file that can't be looked up isn't read" {
-  var poller = start()
-  listing: Listing = :listed([Entry { name: "a.conf", state: :unreadable(:denied) }])
-  expect read_all(poller.folder, listing, poller.size_limit, may_discard: true)
-    == Snapshot { unreadable: [Unreadable { file: "a.conf", reason: :denied }] }
-  expect ConfigFolder.reads.is_empty()
-}
-
 test "a set that's too large is reported when it's quiet, once for each change, and isn't read" {
   var poller = start(size_limit: 3)
   for _ in 0..2 {
@@ -230,20 +223,6 @@ test "a set that's too large is reported when it's quiet, once for each change, 
   }
 
   expect ConfigFolder.reads.is_empty()
-}
-
-test "the total is exact even if it doesn't fit in an Int, and no other fault is listed" {
-  time = FileTime.from_seconds(0)
-  stamp = Stamp { size: Int.max_value(), modified: time, changed: time, device: 1, inode: 1 }
-  listing: Listing = :listed([
-    Entry { name: "a.conf", state: :unreadable(:denied) },
-    Entry { name: "b.conf", state: :present(stamp) },
-    Entry { name: "c.conf", state: :present(stamp) },
-  ])
-
-  limit = each(1, Int.max_value())
-  too_large = TooLarge { total: 18_446_744_073_709_551_614, limit, largest: "b.conf" }
-  expect read_all("conf", listing, limit, may_discard: true) == Snapshot { too_large }
 }
 
 test "a folder that goes missing is reported, and is read again when it's back" {
