@@ -107,121 +107,127 @@ spec fn was_left_by_last_poll(poller: Poller) -> Bool {
   last Poller.poll(left) returned _ and identical(left, poller)
 }
 
-// Scans the folder once. That either settles the last poll's reading, or may lead to a new one.
+// Looks at the folder once. Then it reports the last poll's reading if that still stands, or else
+// starts a new one if that's due. The claims here say when each step is taken, and each step's own
+// say what it does.
 fn Poller.poll(edit self) -> Snapshot? fails NoAnswer {
-  claim before ConfigFolder.scan(scanned) { scanned == old @folder }
-  claim before ConfigFolder.read(read_from, _, _) { read_from == old @folder }
+  // Only the steps reach the folder or change the poller.
+  claim never uses ConfigFolder.scan except [Poller.look]
+  claim never uses Debouncer.observe except [Poller.look]
+  claim never uses ConfigFolder.read except [Poller.start_reading]
+  claim is_as_the_steps_left_it(self, old self)
 
-  // Even a reading that's thrown away takes in no more than the limit.
-  claim bytes_asked_for(ConfigFolder.read.calls) <= @size_limit
+  claim before Poller.look(poller) { Poller.look never called and identical(poller, old self) }
 
-  // The debouncer sees every scan, and files are read only when it has just found the folder quiet.
-  claim if succeeds {
-    ConfigFolder.scan.calls.size == 1 and Debouncer.observe.calls.size == 1
+  // A reading that the look leaves standing is reported, unless the call fails. Nothing else is
+  // given out.
+  claim before Poller.report(poller, reading) {
+    has_only_looked()
+      and last Poller.look(left) returned _
+      and left.unconfirmed == reading
+      and identical(poller, Poller { ..left, unconfirmed: none })
   }
 
+  claim if succeeds {
+    last Poller.look(left) returned _
+      and (left.unconfirmed is none or Poller.report called)
+      and result == if last Poller.report returned news { news } else { none }
+  } else {
+    has_only_looked()
+  }
+
+  // Files are read only when the look has just found them quiet. Those that were given out in full,
+  // or were too large, aren't read again until they change.
+  claim before Poller.start_reading(poller, listing) {
+    has_only_looked()
+      and last Poller.look(left) returned sighting
+      and sighting == Sighting { listing, is_quiet: true }
+      and identical(poller, left)
+      and left.reported != Report { listing, unreadable: [] }
+  }
+
+  // The server is never left behind. If the folder is quiet, then it has been read just now, or
+  // else this is the state that was last reported, and any failure in that will be tried again.
+  claim if succeeds {
+    last Poller.look returned sighting
+      and (not sighting.is_quiet
+        or Poller.start_reading called
+        or (@reported is some(report)
+          and report.listing == sighting.listing
+          and (report.unreadable.is_empty() or @debouncer.history.is_empty())))
+  }
+
+  Sighting { listing, is_quiet } = take @look()
+
+  // Nobody receives the result of a canceled call, so it mustn't give out a snapshot.
+  if tasks.is_canceled() { fail NoAnswer {} }
+
+  if @unconfirmed.take() is some(reading) { return @report(reading) }
+  if is_quiet and not @has_read_in_full(listing) { @start_reading(listing) }
+  none
+}
+
+spec fn has_only_looked() -> Bool {
+  Poller.report never called and Poller.start_reading never called
+}
+
+spec fn is_as_the_steps_left_it(poller: Poller, at_first: Poller) -> Bool {
+  if Poller.start_reading called {
+    last Poller.start_reading(left, _) returned _ and identical(left, poller)
+  } else if Poller.report called {
+    last Poller.report(left, _) returned _ and identical(left, poller)
+  } else if Poller.look returned _ {
+    last Poller.look(left) returned _ and identical(left, poller)
+  } else {
+    identical(at_first, poller)
+  }
+}
+
+fn Poller.has_read_in_full(self, listing: Listing) -> Bool {
+  @reported is some(report) and report.listing == listing and report.unreadable.is_empty()
+}
+
+// What one scan saw, and whether the folder has been like that for a whole quiet interval.
+data Sighting { listing: Listing, is_quiet: Bool }
+
+// Scans the folder, tells the debouncer, and forgets what a change has made out of date.
+fn Poller.look(edit self) -> Sighting fails NoAnswer {
+  claim before ConfigFolder.scan(scanned) { scanned == old @folder }
+
+  // The debouncer sees every scan, keeps what it has seen, and alone says whether it's quiet.
   claim before Debouncer.observe(debouncer, observed) {
     identical(debouncer, old @debouncer)
       and last ConfigFolder.scan returned :ok(seen)
       and observed.listing == seen
   }
 
+  claim if succeeds {
+    ConfigFolder.scan.calls.size == 1
+      and Debouncer.observe.calls.size == 1
+      and last ConfigFolder.scan returned :ok(seen)
+      and last Debouncer.observe(debouncer, _) returned is_quiet
+      and identical(debouncer, @debouncer)
+      and result == Sighting { listing: seen, is_quiet }
+  } else {
+    ConfigFolder.scan never returned :ok(_) and identical(self, old self)
+  }
+
   // The scan's times are the clock's, from before it began and after it ended. So the time that it
   // took is never counted as quiet.
+  claim before ConfigFolder.scan(_) { Clock.monotonic.calls.size == 1 }
   claim before Debouncer.observe(_, observed) {
     Clock.monotonic.calls.size == 2
       and Clock.monotonic.calls[0].result == observed.started
       and Clock.monotonic.calls[1].result == observed.ended
   }
 
-  claim before ConfigFolder.scan(_) { Clock.monotonic.calls.size == 1 }
-
-  claim before ConfigFolder.read(_, _, _) { last Debouncer.observe returned true }
-  claim before read_all(_, listing, size_limit, _) {
-    last ConfigFolder.scan returned :ok(seen) and listing == seen and size_limit == old @size_limit
-  }
-
-  // The first two readings in a row that meet a change start the wait again, and no others do.
-  claim if ConfigFolder.read returned :failed(:changed | :missing)
-      and still_counted(old @streak) < 2 {
-    @unconfirmed is none
-      and @debouncer.history.is_empty()
-      and @discarded() == still_counted(old @streak) + 1
-  } else if read_all called {
-    @unconfirmed is some(reading)
-      and @discarded() == if reading.snapshot.met_change() { still_counted(old @streak) } else { 0 }
-  } else {
-    @discarded() == still_counted(old @streak)
-  }
-
-  // The count is for the listing that the latest scan saw.
-  claim if @streak is some(streak) {
-    not saw_other_than(streak.listing)
-      and (ConfigFolder.scan returned :ok(_) or @streak == old @streak)
-  }
-
-  // A reading that's kept is held until the next scan, and is thrown away if that sees a change.
-  claim if @unconfirmed is some(reading) {
-    (old @unconfirmed == reading
-        or (last read_all returned some(read) and read == reading.snapshot))
-      and every ConfigFolder.scan returned answer {
-        if answer is :ok(seen) { reading.listing == seen }
-      }
-  }
-
-  claim if succeeds and result is some(snapshot) {
-    old @unconfirmed is some(reading)
-      and reading.snapshot == snapshot
-      and last ConfigFolder.scan returned :ok(seen)
-      and reading.listing == seen
-      and accounts_for(snapshot, seen)
-  }
-
-  // A reading that the scan confirms is given out, unless the last one that was given out had the
-  // same listing and the same failures. Only a change can lose it, and a cancel doesn't.
-  claim if old @unconfirmed is some(reading) and not saw_other_than(reading.listing) {
-    if fails {
-      @unconfirmed == reading
-    } else {
-      @unconfirmed is none
-        and (result is none) == is_last_report(old @reported, reading.listing, reading.snapshot)
-    }
-  }
-
-  claim if succeeds and result is some(snapshot) {
-    last ConfigFolder.scan returned :ok(seen) and is_last_report(@reported, seen, snapshot)
-  } else {
-    @reported == old @reported
-  }
-
-  // The server is never left behind. If the folder is quiet, then it has been read just now, or
-  // else this is the state that was last reported, and any failure in that will be tried again.
+  // A change loses the reading that's held and starts the count again, and nothing else does.
   claim if succeeds {
-    Debouncer.observe returned false
-      or read_all called
-      or (@reported is some(report)
-        and not saw_other_than(report.listing)
-        and (report.unreadable.is_empty() or @debouncer.history.is_empty()))
-  }
-
-  claim if last read_all returned some(snapshot) {
-    @unconfirmed is some(reading) and reading.snapshot == snapshot
-  }
-
-  // Files that were given out in full, or were too large, aren't read again until they change.
-  claim before read_all(_, listing, _, _) {
-    not (old @reported is some(report)
-      and report.listing == listing
-      and report.unreadable.is_empty())
-  }
-
-  // Nothing else holds up the wait, and the debouncer keeps what it has seen.
-  claim if read_all returned none or (succeeds and confirms_failure(old @unconfirmed)) {
-    @debouncer.history.is_empty()
-  } else if Debouncer.observe called {
-    last Debouncer.observe(debouncer, _) returned _ and identical(debouncer, @debouncer)
-  } else {
-    identical(@debouncer, old @debouncer)
+    keeps_reading = old @unconfirmed?.listing == result.listing
+    keeps_count = old @streak?.listing == result.listing
+    @unconfirmed == (if keeps_reading { old @unconfirmed } else { none })
+      and @streak == (if keeps_count { old @streak } else { none })
+      and @reported == old @reported
   }
 
   latest = scan(@folder)
@@ -229,59 +235,32 @@ fn Poller.poll(edit self) -> Snapshot? fails NoAnswer {
   is_quiet = @debouncer.observe(latest)
   if @unconfirmed is some(reading) and reading.listing != latest.listing { @unconfirmed = none }
   if @streak is some(streak) and streak.listing != latest.listing { @streak = none }
-
-  // Nobody receives the result of a canceled call, so it mustn't give out a snapshot.
-  if tasks.is_canceled() { fail NoAnswer {} }
-
-  if @unconfirmed.take() is some(reading) { return @report(reading) }
-
-  if is_quiet and not @has_read_in_full(latest.listing) {
-    may_discard = @discarded() < max_discarded
-    match read_all(@folder, latest.listing, @size_limit, may_discard) {
-      some(snapshot) => {
-        if not snapshot.met_change() { @streak = none }
-        @unconfirmed = Reading { listing: latest.listing, snapshot }
-      }
-      none => {
-        @streak = Streak { listing: latest.listing, discarded: @discarded() + 1 }
-        @debouncer.restart()
-      }
-    }
-  }
-
-  none
+  Sighting { listing: take latest.listing, is_quiet }
 }
 
-fn Poller.discarded(self) -> Int { @streak?.discarded else 0 }
-
-// Any change that a scan sees starts the count again.
-spec fn still_counted(streak: Streak?) -> Int {
-  if streak is some(earlier) and not saw_other_than(earlier.listing) {
-    earlier.discarded
-  } else {
-    0
-  }
+fn scan(folder: Path) -> Scan fails NoAnswer {
+  started = Clock.monotonic()
+  :ok(listing) = ConfigFolder.scan(folder) else fail NoAnswer {}
+  Scan { listing, started, ended: Clock.monotonic() }
 }
 
-spec fn saw_other_than(listing: Listing) -> Bool {
-  any ConfigFolder.scan returned :ok(seen) { seen != listing }
-}
-
-spec fn is_last_report(reported: Report?, listing: Listing, snapshot: Snapshot) -> Bool {
-  reported is some(report)
-    and report.listing == listing
-    and report.unreadable == snapshot.unreadable
-}
-
-spec fn confirms_failure(unconfirmed: Reading?) -> Bool {
-  unconfirmed is some(reading)
-    and not saw_other_than(reading.listing)
-    and not reading.snapshot.unreadable.is_empty()
-}
-
-// A failure such as too many open files can pass without any change to the folder. So the read is
-// tried again after each quiet interval, but the same failure is only reported once.
+// Gives out a reading that a scan has confirmed, unless it's no news.
 fn Poller.report(edit self, take reading: Reading) -> Snapshot? {
+  spec confirmed = old reading
+  spec latest = Report { listing: confirmed.listing, unreadable: confirmed.snapshot.unreadable }
+
+  // It's given out unless the last one had the same listing and the same failures.
+  claim result == if old @reported == latest { none } else { confirmed.snapshot }
+  claim @reported == latest and @unconfirmed == old @unconfirmed and @streak == old @streak
+
+  // A failure such as too many open files can pass without any change to the folder. So the read is
+  // tried again after each quiet interval.
+  claim if latest.unreadable.is_empty() {
+    identical(@debouncer, old @debouncer)
+  } else {
+    @debouncer.history.is_empty()
+  }
+
   Reading { listing, snapshot } = take reading
   if not snapshot.unreadable.is_empty() { @debouncer.restart() }
   report = Report { listing, unreadable: snapshot.unreadable }
@@ -290,12 +269,42 @@ fn Poller.report(edit self, take reading: Reading) -> Snapshot? {
   snapshot
 }
 
-fn Poller.has_read_in_full(self, listing: Listing) -> Bool {
-  @reported is some(report) and report.listing == listing and report.unreadable.is_empty()
-}
+// Reads the listed files, and either holds them for the next scan to confirm, or throws them away.
+fn Poller.start_reading(edit self, take listing: Listing) {
+  proved require @unconfirmed is none and if @streak is some(streak) { streak.listing == listing }
+  spec discarded = old @streak?.discarded else 0
 
-fn scan(folder: Path) -> Scan fails NoAnswer {
-  started = Clock.monotonic()
-  :ok(listing) = ConfigFolder.scan(folder) else fail NoAnswer {}
-  Scan { listing, started, ended: Clock.monotonic() }
+  claim never uses ConfigFolder except [read_all]
+  claim before ConfigFolder.read(read_from, _, _) { read_from == old @folder }
+  claim read_all.calls.size == 1 and @reported == old @reported
+
+  // Even a reading that's thrown away takes in no more than the limit.
+  claim bytes_asked_for(ConfigFolder.read.calls) <= @size_limit
+
+  // The first two readings in a row that meet a change start the wait again. Any other is held.
+  claim before read_all(_, wanted, size_limit, may_discard) {
+    wanted == old listing and size_limit == old @size_limit and may_discard == (discarded < 2)
+  }
+
+  claim if last read_all returned some(snapshot) {
+    @unconfirmed == Reading { listing: old listing, snapshot }
+      and identical(@debouncer, old @debouncer)
+      and @streak == if snapshot.met_change() { old @streak } else { none }
+  } else {
+    @unconfirmed is none
+      and @debouncer.history.is_empty()
+      and @streak == Streak { listing: old listing, discarded: discarded + 1 }
+  }
+
+  in_a_row = @streak?.discarded else 0
+  match read_all(@folder, listing, @size_limit, may_discard: in_a_row < max_discarded) {
+    some(snapshot) => {
+      if not snapshot.met_change() { @streak = none }
+      @unconfirmed = Reading { listing, snapshot }
+    }
+    none => {
+      @streak = Streak { listing, discarded: in_a_row + 1 }
+      @debouncer.restart()
+    }
+  }
 }
