@@ -164,7 +164,8 @@ export fn Watcher.next(edit self) waits -> Update fails NoAnswer {
   claim every Poller.next(poller) failed _ { identical(poller, @poller) }
   claim if Poller.next never called { identical(@poller, old @poller) }
 
-  // A call that's dropped before a scan is due shouldn't pay for the copy below.
+  // `Poller.next` would do this wait itself, but only after the copy below. A call that's dropped
+  // before a scan is due shouldn't pay for that copy.
   @poller.wait_until_due()
 
   // Rust aborts a wait if it can't start a thread, and that closes a handle that the call has

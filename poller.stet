@@ -17,7 +17,9 @@ pub data Timing {
 // read seems to meet one, and the server has to be told.
 const max_discarded = 2
 
-// All progress is kept here and not in a call, so a canceled call loses none of it.
+// All the progress toward the next snapshot, so that a canceled call loses none of it.
+// `Watcher.next` polls a copy, and stores that back when it returns or is canceled. So only a call
+// that's aborted forgets its scans.
 pub type Poller {
   pub readonly folder: Path,
   pub readonly size_limit: SizeLimit,
@@ -83,6 +85,7 @@ pub fn Poller.next(edit self) -> Snapshot fails NoAnswer {
     if Poller.poll called { was_left_by_last_poll(self) } else { identical(self, old self) }
   }
 
+  // The poller keeps its own pace, whoever calls it. This returns at once if the caller has waited.
   @wait_until_due()
   loop {
     if @poll() is some(snapshot) { return snapshot }
