@@ -72,13 +72,8 @@ pub fn parse(file: Str, contents: [u8]) -> Parsed {
     }
 
     place = Place { file, line: index + 1 }
-    var meaning = parse_line(line)
-    if meaning is :setting(_, _) and scope is :top_of_file { meaning = :bad(:outside_section) }
-    if meaning is not :bad(_) and has_control_character(line.trim()) {
-      meaning = :bad(:control_character)
-    }
-
-    match meaning {
+    is_header = looks_like_header(line)
+    match parse_line(line, is_header, scope) {
       :blank => {}
       :header(kind, name) => {
         parsed.sections.push(Section { kind, name, place })
@@ -90,7 +85,7 @@ pub fn parse(file: Str, contents: [u8]) -> Parsed {
       }
       :bad(fault) => {
         parsed.bad_lines.push(BadLine { place, fault })
-        if looks_like_header(line) { scope = :bad_section }
+        if is_header { scope = :bad_section }
       }
     }
   }
@@ -105,28 +100,43 @@ type Scope = top_of_file | section | bad_section
 
 type Line = blank | header(Str, Str) | setting(Str, Str) | bad(LineFault)
 
-fn parse_line(bytes: [u8]) -> Line {
-  claim grammar.form(bytes) == match result {
-    :blank => :blank
-    :header(kind, name) => :header(kind.bytes, name.bytes)
-    :setting(key, value) => :setting(key.bytes, value.bytes)
-    :bad(fault) => :bad(fault)
+// Every fault is decided here. If a line has several, the first that's tested for is its reason.
+fn parse_line(bytes: [u8], is_header: Bool, scope: Scope) -> Line {
+  proved require is_header == grammar.looks_like_header(bytes)
+  claim if grammar.form(bytes) is :setting(_, _) and scope is :top_of_file {
+    result is :bad(:outside_section)
+  } else {
+    grammar.meaning(bytes) == match result {
+      :blank => :blank
+      :header(kind, name) => :header(kind.bytes, name.bytes)
+      :setting(key, value) => :setting(key.bytes, value.bytes)
+      :bad(fault) => :bad(fault)
+    }
   }
 
   trimmed = bytes.trim()
-  if looks_like_header(bytes) and not trimmed.starts_with("[") {
-    return :bad(:hidden_before_header)
-  }
+  if is_header and not trimmed.starts_with("[") { return :bad(:hidden_before_header) }
 
   // An editor may show what follows a CR as a line of its own, even after a comment.
   if trimmed.has('\r') { return :bad(:stray_carriage_return) }
-  if trimmed.is_empty() or trimmed.starts_with("#") { return :blank }
-  line = trimmed.utf8() else return :bad(:not_utf8)
-  if line.starts_with("[") {
-    parse_header(line) else :bad(:bad_header)
-  } else {
-    parse_setting(line) else :bad(:bad_setting)
+
+  var line = Line.blank
+  if not trimmed.is_empty() and not trimmed.starts_with("#") {
+    text = trimmed.utf8() else return :bad(:not_utf8)
+    if is_header {
+      (kind, name) = split_header(text) else return :bad(:bad_header)
+      if has_hidden_character(kind) { return :bad(:hidden_character) }
+      line = :header(kind, name)
+    } else {
+      (key, value) = split_setting(text) else return :bad(:bad_setting)
+      if has_hidden_character(key) { return :bad(:hidden_character) }
+      if scope is :top_of_file { return :bad(:outside_section) }
+      line = :setting(key, value)
+    }
   }
+
+  if has_control_character(trimmed) { return :bad(:control_character) }
+  line
 }
 
 // Whether the line's first character that shows is `[`. The rest of it needn't be UTF-8.
@@ -139,20 +149,19 @@ fn looks_like_header(line: [u8]) -> Bool {
     and text.chars.all(char => char == ' ' or is_invisible(char))
 }
 
-fn parse_header(line: Str) -> Line? {
+// Returns the kind and the name.
+fn split_header(line: Str) -> (Str, Str)? {
   inner = try (try line.strip_prefix("[")).strip_suffix("]")
   if inner.has('[') or inner.has(']') { return none }
   [kind, name] = inner.words().list() else return none
-  if has_hidden_character(kind) { return :bad(:hidden_character) }
-  :header(kind, name)
+  (kind, name)
 }
 
-fn parse_setting(line: Str) -> Line? {
+// Returns the key and the value.
+fn split_setting(line: Str) -> (Str, Str)? {
   (before, after) = line.cut('=')
   [key] = before.words().list() else return none
-  value = (try after).trim()
-  if has_hidden_character(key) { return :bad(:hidden_character) }
-  :setting(key, value)
+  (key, (try after).trim())
 }
 
 // Such a kind or key looks right but matches no rule, so its references wouldn't be checked. A name
