@@ -5,15 +5,18 @@ import unicode
 // Unicode classes this as a symbol, but it looks just like a space.
 const braille_blank = '\u{2800}'
 
-// A plain space doesn't count, since it is what it looks like.
+// Whether the character leaves no mark. That's true of a plain space too.
 pub fn is_invisible(char: Char) -> Bool {
   claim if is_control_or_line_end(char) { result }
 
-  not unicode.is_printable(char) or unicode.is_default_ignorable(char) or char == braille_blank
+  char == ' '
+    or char == braille_blank
+    or not unicode.is_printable(char)
+    or unicode.is_default_ignorable(char)
 }
 
-// Spells out each invisible character, so that the text prints as one line and hides nothing. A
-// backslash is left alone, so escaping twice changes nothing more.
+// Spells out each invisible character but a plain space, so that the text prints as one line and
+// hides nothing. A backslash is left alone, so escaping twice changes nothing more.
 pub fn escaped(text: Str) -> Text {
   claim every char in result.chars { not is_control_or_line_end(char) }
 
@@ -22,7 +25,11 @@ pub fn escaped(text: Str) -> Text {
 
   var printed = ""
   for char in text.chars {
-    if is_invisible(char) { printed.add(escape(char)) } else { printed.push_char(char) }
+    if char != ' ' and is_invisible(char) {
+      printed.add(escape(char))
+    } else {
+      printed.push_char(char)
+    }
   }
 
   printed

@@ -57,12 +57,14 @@ pub spec fn looks_like_header(line: [u8]) -> Bool {
   bracket < text.size
     and text[..bracket].utf8() is some(before)
     and before.size <= Size.max_items()
-    and before.chars.all(char => char == ' ' or not is_drawn(char))
+    and before.chars.all(char => not is_drawn(char))
 }
 
-// A plain space is drawn, as a gap. U+2800 is classed as a symbol, but only looks like a space.
+// Unicode calls a plain space and U+2800 printable, but each is only a gap.
 spec fn is_drawn(char: Char) -> Bool {
-  unicode.is_printable(char) and not unicode.is_default_ignorable(char) and char != '\u{2800}'
+  unicode.is_printable(char)
+    and not unicode.is_default_ignorable(char)
+    and char is not ' ' | '\u{2800}'
 }
 
 // Looks for the UTF-8 of a control character other than a tab, or of U+2028 or U+2029.

@@ -22,7 +22,8 @@ pub data Setting { key: Text, value: Text, place: Place, is_default: Bool = fals
 // A key may be repeated.
 pub data Section { kind: Text, name: Text, place: Place, settings: List<Setting> = [] }
 
-// What's wrong with a line that can't be understood.
+// What's wrong with a line that can't be understood. The two `hidden` cases are about a character
+// that's invisible.
 pub type LineFault =
   | not_utf8
   | bad_header
@@ -125,11 +126,11 @@ fn parse_line(bytes: [u8], is_header: Bool, scope: Scope) -> Line {
     text = trimmed.utf8() else return :bad(:not_utf8)
     if is_header {
       (kind, name) = split_header(text) else return :bad(:bad_header)
-      if has_hidden_character(kind) { return :bad(:hidden_character) }
+      if has_invisible_character(kind) { return :bad(:hidden_character) }
       line = :header(kind, name)
     } else {
       (key, value) = split_setting(text) else return :bad(:bad_setting)
-      if has_hidden_character(key) { return :bad(:hidden_character) }
+      if has_invisible_character(key) { return :bad(:hidden_character) }
       if scope is :top_of_file { return :bad(:outside_section) }
       line = :setting(key, value)
     }
@@ -144,9 +145,7 @@ fn looks_like_header(line: [u8]) -> Bool {
   claim result == grammar.looks_like_header(line)
 
   (before, after) = line.trim().cut('[')
-  after is not none
-    and before.utf8() is some(text)
-    and text.chars.all(char => char == ' ' or is_invisible(char))
+  after is not none and before.utf8() is some(text) and text.chars.all(is_invisible)
 }
 
 // Returns the kind and the name.
@@ -166,7 +165,7 @@ fn split_setting(line: Str) -> (Str, Str)? {
 
 // Such a kind or key looks right but matches no rule, so its references wouldn't be checked. A name
 // may have one, since a mismatch there is reported as a broken reference.
-fn has_hidden_character(word: Str) -> Bool { word.chars.any(is_invisible) }
+fn has_invisible_character(word: Str) -> Bool { word.chars.any(is_invisible) }
 
 // A crash can leave zeros in a file, and an editor may show a Unicode line end as a new line. This
 // takes bytes, since a comment needn't be UTF-8.

@@ -171,13 +171,13 @@ fn the_router_keeps_going_through_a_shortage_of_threads() {
 
 #[test]
 fn an_invisible_character_before_a_header_is_the_only_problem() {
-    let folder = sample("hidden-header");
+    let folder = sample("invisible-header");
     let router = Router::start(&folder);
     assert_eq!(router.next_line(), "applied version 1");
 
-    for hidden in ["\u{feff}", "\u{a0}", "\u{2800}", " \u{200b}"] {
+    for invisible in ["\u{feff}", "\u{a0}", "\u{2800}", " \u{200b}"] {
         let header = "[route checkout]";
-        folder.save("routes.conf", &ROUTES.replace(header, &format!("{hidden}{header}")));
+        folder.save("routes.conf", &ROUTES.replace(header, &format!("{invisible}{header}")));
         assert_eq!(
             router.next_line(),
             "rejected: routes.conf:7: the header has an invisible character before its `[`"
