@@ -1,6 +1,7 @@
 // Finds where a set's sections don't fit a server's declarations.
 
-import ./declarations { Allowed, DeclaredKind, are_unambiguous, declares, key_of, quoted }
+import ./declarations { Allowed, DeclaredKind, are_unambiguous, declares }
+import ./printing { is_one_plain_line, key_of, quoted }
 import ./syntax { Place, Section, Setting }
 
 // A way in which the files don't fit the declarations.
@@ -20,6 +21,8 @@ pub type Breach =
 
 Breach is Shown {
   fn text(self) -> Text {
+    claim is_one_plain_line(result)
+
     match self {
       :missing_kind(kind) => "kind {quoted(kind)} is required, but there's no section of it"
       :unknown_kind(place, kind) => "{place}: kind {quoted(kind)} is unknown"

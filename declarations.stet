@@ -1,6 +1,6 @@
 // The kinds of section that a server understands, and their keys.
 
-import ./characters { escaped }
+import ./printing { is_one_plain_line, key_of, quoted }
 import ./validation { ReferenceRule }
 
 // If a kind is required, the set has to have at least one section of it.
@@ -28,6 +28,8 @@ pub type Allowed =
 
 Allowed is Shown {
   fn text(self) -> Text {
+    claim is_one_plain_line(result)
+
     match self {
       :text => "any text that isn't empty"
       :words(words) => words.map(word => quoted(word)).join(" or ")
@@ -224,7 +226,3 @@ spec fn is_mistake_in(mistake: BadDeclaration, kind: DeclaredKind) -> Bool {
         and not key.allowed.allows(value))
   }
 }
-
-pub fn key_of(kind: Str, key: Str) -> Text { "key {quoted(key)} of kind {quoted(kind)}" }
-
-pub fn quoted(word: Str) -> Text { "\"{escaped(word)}\"" }

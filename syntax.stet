@@ -4,8 +4,9 @@
 //     [route checkout]
 //     pool = web
 
-import ./characters { escaped, is_invisible }
+import ./characters { is_invisible }
 import ./grammar
+import ./printing { escaped }
 
 // Where something was written. Lines count from 1.
 pub data Place { file: Text, line: Size }

@@ -1,13 +1,13 @@
 // Checks a set of config files as a whole.
 
 import ./breaches { Breach, find_breaches, fit, is_breach }
-import ./characters { escaped, is_control_or_line_end }
-import ./declarations { DeclaredKind, are_sound, quoted }
+import ./declarations { DeclaredKind, are_sound }
 import ./defaults {
   add_defaults, are_filled_in, as_written, defaults_stand_alone, have_no_defaults,
   lack_no_defaulted_key,
 }
 import ./grammar
+import ./printing { escaped, is_one_plain_line, quoted }
 import ./snapshot { File, Snapshot, TooLarge, Unreadable }
 import ./syntax { BadLine, Place, Section, Setting }
 
@@ -33,23 +33,24 @@ pub type Problem =
 Problem is Shown {
   fn text(self) -> Text {
     // Whatever a name or a value holds, it can't add a line to the log or steer a terminal.
-    claim every char in result.chars { not is_control_or_line_end(char) }
+    claim is_one_plain_line(result)
 
-    escaped(match self {
-      :broken_reference(broken) =>
-        "{broken.place}: {broken.kind} {quoted(broken.name)} isn't defined"
-      :duplicate(again) =>
-        "{again.place}: {again.kind} \"{again.name}\" is already defined at {again.first}"
+    match self {
+      :broken_reference(Reference { place, kind, name }) =>
+        "{place}: {escaped(kind)} {quoted(name)} isn't defined"
+      :duplicate(Duplicate { place, kind, name, first }) =>
+        "{place}: {escaped(kind)} {quoted(name)} is already defined at {first}"
       :bad_line(bad) => "{bad.place}: {bad.fault}"
       :unreadable(Unreadable { file: some(file), reason: :changed }) =>
-        "{file} can't be read: it seems to change during every read"
-      :unreadable(failure) => "{failure.file else "the folder"} can't be read: {failure.reason}"
+        "{escaped(file)} can't be read: it seems to change during every read"
+      :unreadable(failure) =>
+        "{escaped(failure.file else "the folder")} can't be read: {failure.reason}"
       :no_files => "the folder has no .conf files"
       :too_large(TooLarge { total, limit, largest }) =>
         "the files add up to {total.text().with_commas()} bytes, "
-          + "over the limit of {limit.with_commas()}, and the largest is {largest}"
+          + "over the limit of {limit.with_commas()}, and the largest is {escaped(largest)}"
       :breach(breach) => "{breach}"
-    })
+    }
   }
 }
 
