@@ -1,7 +1,7 @@
 // The kinds of section that a server understands, and their keys.
 
 import ./printing { is_one_plain_line, key_of, quoted }
-import ./validation { ReferenceRule }
+import ./references { ReferenceRule }
 
 // If a kind is required, the set has to have at least one section of it.
 pub data DeclaredKind { name: Text, is_required: Bool, keys: List<DeclaredKey> }

@@ -6,12 +6,12 @@ import ./declarations { BadDeclaration, DeclaredKind, are_sound, check_declarati
 import ./defaults { as_written }
 import ./folder { ConfigFolder, NoWorkingDirectory, RealFolder, make_absolute }
 import ./poller { Poller, Timing }
+import ./problems { Problem }
 import ./reader { SizeLimit }
+import ./references { ReferenceRule, all_references_resolve }
 import ./snapshot { Snapshot }
 import ./syntax { Section }
-import ./validation {
-  Checked, Problem, ReferenceRule, all_references_resolve, fit_if_declared, have_their_defaults,
-}
+import ./validation { Checked, fit_if_declared, have_their_defaults }
 
 // The bytes that the files may add up to, unless the server gives another limit.
 export const default_size_limit: SizeLimit = 8 << 20

@@ -6,53 +6,15 @@ import ./defaults {
   add_defaults, are_filled_in, as_written, defaults_stand_alone, have_no_defaults,
   lack_no_defaulted_key,
 }
+import ./duplicates { Duplicate, find_duplicates, has_unique_names, is_duplicate }
 import ./grammar
-import ./printing { escaped, is_one_plain_line, quoted }
+import ./problems { Problem }
+import ./references {
+  Reference, ReferenceRule, all_references_resolve, find_broken_references, is_broken,
+  resolves_unless_broken,
+}
 import ./snapshot { File, Snapshot, TooLarge, Unreadable }
 import ./syntax { BadLine, Place, Section, Setting }
-
-// Says that in a section of `from_kind`, the value of `key` names a section of `to_kind`.
-pub data ReferenceRule { from_kind: Text, key: Text, to_kind: Text }
-
-// The setting at `place` names the section `[kind name]`.
-pub data Reference { place: Place, kind: Text, name: Text }
-
-// The section at `place` has the same kind and name as the one at `first`.
-pub data Duplicate { place: Place, kind: Text, name: Text, first: Place }
-
-// A reason why a set of files was rejected.
-pub type Problem =
-  | broken_reference(Reference)
-  | duplicate(Duplicate)
-  | bad_line(BadLine)
-  | unreadable(Unreadable)
-  | no_files
-  | too_large(TooLarge)
-  | breach(Breach)
-
-Problem is Shown {
-  fn text(self) -> Text {
-    // Whatever a name or a value holds, it can't add a line to the log or steer a terminal.
-    claim is_one_plain_line(result)
-
-    match self {
-      :broken_reference(Reference { place, kind, name }) =>
-        "{place}: {escaped(kind)} {quoted(name)} isn't defined"
-      :duplicate(Duplicate { place, kind, name, first }) =>
-        "{place}: {escaped(kind)} {quoted(name)} is already defined at {first}"
-      :bad_line(bad) => "{bad.place}: {bad.fault}"
-      :unreadable(Unreadable { file: some(file), reason: :changed }) =>
-        "{escaped(file)} can't be read: it seems to change during every read"
-      :unreadable(failure) =>
-        "{escaped(failure.file else "the folder")} can't be read: {failure.reason}"
-      :no_files => "the folder has no .conf files"
-      :too_large(TooLarge { total, limit, largest }) =>
-        "the files add up to {total.text().with_commas()} bytes, "
-          + "over the limit of {limit.with_commas()}, and the largest is {escaped(largest)}"
-      :breach(breach) => "{breach}"
-    }
-  }
-}
 
 // The set may be applied only if it has no problems. The sections have their defaults.
 pub data Checked { sections: List<Section>, problems: List<Problem> }
@@ -165,19 +127,6 @@ pub spec fn are_sections_of(sections: [Section], files: [File]) -> Bool {
     and grammar.has_sections_of(sections[start..], file.name, lines, lines.size)
 }
 
-// What a server relies on: whatever name it follows, it finds a section of the right kind.
-pub spec fn all_references_resolve(sections: [Section], rules: [ReferenceRule]) -> Bool {
-  every section in sections {
-    every setting in section.settings {
-      every rule in rules {
-        if rule.from_kind == section.kind and rule.key == setting.key {
-          defines(sections, rule.to_kind, setting.value)
-        }
-      }
-    }
-  }
-}
-
 pub spec fn have_no_zero_byte(files: [File]) -> Bool {
   every file in files { not file.contents.has(0) }
 }
@@ -203,11 +152,6 @@ spec fn has_config_file(snapshot: Snapshot) -> Bool {
   snapshot.files.size > 0 or any failure in snapshot.unreadable { failure.file is not none }
 }
 
-pub spec fn is_broken(reference: Reference, sections: [Section], rules: [ReferenceRule]) -> Bool {
-  not defines(sections, reference.kind, reference.name)
-    and any section in sections { makes(section, reference, rules) }
-}
-
 spec fn is_valid(snapshot: Snapshot, sections: [Section], rules: [ReferenceRule]) -> Bool {
   not snapshot.files.is_empty()
     and snapshot.unreadable.is_empty()
@@ -221,61 +165,6 @@ spec fn is_bad(bad: BadLine, files: [File]) -> Bool {
   any file in files {
     file.name == bad.place.file
       and grammar.fault_at(grammar.lines_of(file.contents), bad.place.line) == bad.fault
-  }
-}
-
-spec fn has_unique_names(sections: [Section]) -> Bool {
-  every at, section in sections { not defines(sections[..at], section.kind, section.name) }
-}
-
-spec fn is_duplicate(again: Duplicate, sections: [Section]) -> Bool {
-  any at, section in sections {
-    section.place == again.place
-      and section.kind == again.kind
-      and section.name == again.name
-      and first_place(sections[..at], again.kind, again.name) == again.first
-  }
-}
-
-spec fn first_place(sections: [Section], kind: Str, name: Str) -> Place? {
-  decreases sections.size
-  claim (result is not none) == defines(sections, kind, name)
-
-  last = sections.last() else return none
-  first_place(sections[..sections.size - 1], kind, name)
-    else if last.kind == kind and last.name == name { last.place } else { none }
-}
-
-spec fn defines(sections: [Section], kind: Str, name: Str) -> Bool {
-  any section in sections { section.kind == kind and section.name == name }
-}
-
-spec fn makes(section: Section, reference: Reference, rules: [ReferenceRule]) -> Bool {
-  any setting in section.settings {
-    setting.place == reference.place and setting.value == reference.name and any rule in rules {
-      rule.from_kind == section.kind and rule.key == setting.key and rule.to_kind == reference.kind
-    }
-  }
-}
-
-proof fn resolves_unless_broken(sections: [Section], rules: [ReferenceRule]) {
-  require every reference: Reference { not is_broken(reference, sections, rules) }
-  claim all_references_resolve(sections, rules)
-
-  prove every section in sections {
-    every setting in section.settings {
-      every rule in rules {
-        if rule.from_kind == section.kind and rule.key == setting.key {
-          defines(sections, rule.to_kind, setting.value)
-        }
-      }
-    }
-  } by {
-    spec reference = Reference { place: setting.place, kind: rule.to_kind, name: setting.value }
-    prove not is_broken(reference, sections, rules)
-    prove if rule.from_kind == section.kind and rule.key == setting.key {
-      makes(section, reference, rules)
-    }
   }
 }
 
@@ -306,87 +195,5 @@ proof fn written_values_have_no_control(sections: [Section], files: [File]) {
     }
 
     prove have_no_control_in_values(sections[start..])
-  }
-}
-
-fn find_broken_references(sections: [Section], rules: [ReferenceRule]) -> List<Reference> {
-  claim every reference: Reference {
-    result.has(reference) == is_broken(reference, sections, rules)
-  }
-
-  defined = Set.of(sections.map(section => (copy section.kind, copy section.name)))
-
-  // A rule that's given twice would otherwise report each of its references twice.
-  distinct_rules = Set.of(rules).keys()
-  var references = List<Reference>()
-  for index, section in sections {
-    invariant every reference: Reference {
-      references.has(reference)
-        == any earlier in sections[..index] { makes(earlier, reference, rules) }
-    }
-
-    references.append(references_in(section, distinct_rules))
-  }
-
-  references.filter(reference => not defined.has((reference.kind, reference.name)))
-}
-
-fn references_in(section: Section, rules: [ReferenceRule]) -> List<Reference> {
-  claim every reference: Reference { result.has(reference) == makes(section, reference, rules) }
-
-  var references = List<Reference>()
-  for setting in section.settings {
-    for rule in rules {
-      if rule.from_kind != section.kind or rule.key != setting.key { continue }
-      reference = Reference { place: setting.place, kind: rule.to_kind, name: setting.value }
-
-      // A section's defaults all have one place, so two of them can make the same reference.
-      if setting.is_default {
-        references.push_unique(reference)
-      } else {
-        references.push(reference)
-      }
-    }
-  }
-
-  references
-}
-
-// A name with two definitions is ambiguous, as when a section is halfway through a move to another
-// file.
-fn find_duplicates(sections: [Section]) -> List<Duplicate> {
-  claim every again: Duplicate { result.has(again) == is_duplicate(again, sections) }
-  claim result.is_empty() == has_unique_names(sections)
-
-  var first_places = Map<(Text, Text), Place>(), duplicates = List<Duplicate>()
-  for index, Section { kind, name, place, .. } in sections {
-    invariant every key: (Text, Text) {
-      first_places.get(key) == first_place(sections[..index], key.0, key.1)
-    }
-
-    invariant every again: Duplicate {
-      duplicates.has(again) == is_duplicate(again, sections[..index])
-    }
-
-    invariant duplicates.is_empty() == has_unique_names(sections[..index])
-
-    if first_places.get((kind, name)) is some(first) {
-      duplicates.push(Duplicate { place, kind, name, first })
-    } else {
-      first_places[(kind, name)] = place
-    }
-  }
-
-  duplicates
-}
-
-fn Problem.position(self) -> (Str, Int) {
-  match self {
-    :broken_reference(Reference { place, .. })
-      | :duplicate(Duplicate { place, .. })
-      | :bad_line(BadLine { place, .. }) => (place.file, place.line)
-    :unreadable(failure) => (failure.file else "", 0)
-    :no_files | :too_large(_) => ("", 0)
-    :breach(breach) => breach.position()
   }
 }
