@@ -4,6 +4,7 @@
 import system
 import ./declarations { BadDeclaration, DeclaredKind, are_sound, check_declarations, is_mistake }
 import ./defaults { as_written }
+import ./file_set { are_sections_of, have_no_control_in_values, have_no_zero_byte }
 import ./folder { ConfigFolder, NoWorkingDirectory, RealFolder, make_absolute }
 import ./poller { Poller, Timing }
 import ./problems { Problem }
@@ -146,15 +147,15 @@ export fn Watcher.next(edit self) waits -> Update fails NoAnswer {
     last Poller.next returned read
       and read.unreadable.is_empty()
       and read.too_large is none
-      and validation.are_sections_of(as_written(config.sections), read.files)
+      and are_sections_of(as_written(config.sections), read.files)
       and read.bytes_held() <= @poller.size_limit
   }
 
   // A file that a crash has padded with zeros never goes live, and nor does a control character.
   claim if succeeds and result is :applied(config) {
     last Poller.next returned read
-      and validation.have_no_zero_byte(read.files)
-      and validation.have_no_control_in_values(as_written(config.sections))
+      and have_no_zero_byte(read.files)
+      and have_no_control_in_values(as_written(config.sections))
   }
 
   // The poller carries on from where it was, and whatever it gives out reaches the server.

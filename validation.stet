@@ -7,14 +7,16 @@ import ./defaults {
   lack_no_defaulted_key,
 }
 import ./duplicates { Duplicate, find_duplicates, has_unique_names, is_duplicate }
-import ./grammar
+import ./file_set {
+  are_sections_of, have_no_control_in_values, have_no_zero_byte, is_bad, parse_all,
+}
 import ./problems { Problem }
 import ./references {
   Reference, ReferenceRule, all_references_resolve, find_broken_references, is_broken,
   resolves_unless_broken,
 }
-import ./snapshot { File, Snapshot, TooLarge, Unreadable }
-import ./syntax { BadLine, Place, Section, Setting }
+import ./snapshot { Snapshot, TooLarge, Unreadable }
+import ./syntax { BadLine, Section }
 
 // The set may be applied only if it has no problems. The sections have their defaults.
 pub data Checked { sections: List<Section>, problems: List<Problem> }
@@ -81,15 +83,8 @@ pub fn check(
     == (is_valid(snapshot, result.sections, rules)
       and fit_if_declared(as_written(result.sections), kinds))
 
-  var sections = List<Section>(), bad_lines = List<BadLine>()
-  for index, file in snapshot.files {
-    invariant every bad: BadLine { bad_lines.has(bad) == is_bad(bad, snapshot.files[..index]) }
-    invariant are_sections_of(sections, snapshot.files[..index])
-
-    parsed = syntax.parse(file.name, file.contents)
-    sections.append(parsed.sections)
-    bad_lines.append(parsed.bad_lines)
-  }
+  parsed = parse_all(snapshot.files)
+  var sections = take parsed.sections
 
   // Only what's written can be a breach. But a default may be a reference, so the defaults go in
   // before those are checked.
@@ -102,7 +97,7 @@ pub fn check(
   var problems: List<Problem> = snapshot.unreadable.map(failure => :unreadable(failure))
   if snapshot.too_large is some(too_large) { problems.push(:too_large(too_large)) }
   if snapshot.files.is_empty() and problems.is_empty() { problems.push(:no_files) }
-  problems.append(bad_lines.map(bad => :bad_line(bad)))
+  problems.append(parsed.bad_lines.map(bad => :bad_line(bad)))
   problems.append(find_duplicates(sections).map(again => :duplicate(again)))
   problems.append(find_broken_references(sections, rules).map(broken => :broken_reference(broken)))
   for breach in take breaches { problems.push(:breach(breach)) }
@@ -110,31 +105,7 @@ pub fn check(
   // The sort is stable, so on one line the breaches stay last, and in their own order.
   problems.sort_by(problem => problem.position())
   proof if problems.is_empty() { resolves_unless_broken(sections, rules) }
-  proof if problems.is_empty() { no_zero_byte_unless_bad(snapshot.files) }
-  proof written_values_have_no_control(as_written(sections), snapshot.files)
   Checked { sections, problems }
-}
-
-// These are just the sections that are written in the files, in order of file and then of line.
-pub spec fn are_sections_of(sections: [Section], files: [File]) -> Bool {
-  decreases files.size
-
-  file = files.last() else return sections.is_empty()
-  lines = grammar.lines_of(file.contents)
-  start = sections.size - grammar.header_lines(lines, lines.size).size
-  start >= 0
-    and are_sections_of(sections[..start], files[..files.size - 1])
-    and grammar.has_sections_of(sections[start..], file.name, lines, lines.size)
-}
-
-pub spec fn have_no_zero_byte(files: [File]) -> Bool {
-  every file in files { not file.contents.has(0) }
-}
-
-pub spec fn have_no_control_in_values(sections: [Section]) -> Bool {
-  every section in sections {
-    every setting in section.settings { not grammar.has_control(setting.value.bytes) }
-  }
 }
 
 pub spec fn fit_if_declared(sections: [Section], kinds: List<DeclaredKind>?) -> Bool {
@@ -159,41 +130,4 @@ spec fn is_valid(snapshot: Snapshot, sections: [Section], rules: [ReferenceRule]
     and every bad: BadLine { not is_bad(bad, snapshot.files) }
     and has_unique_names(sections)
     and all_references_resolve(sections, rules)
-}
-
-spec fn is_bad(bad: BadLine, files: [File]) -> Bool {
-  any file in files {
-    file.name == bad.place.file
-      and grammar.fault_at(grammar.lines_of(file.contents), bad.place.line) == bad.fault
-  }
-}
-
-proof fn no_zero_byte_unless_bad(files: [File]) {
-  require every bad: BadLine { not is_bad(bad, files) }
-  claim have_no_zero_byte(files)
-
-  prove every file in files { not file.contents.has(0) } by {
-    if file.contents.has(0) {
-      spec line = grammar.line_with_zero(file.contents)
-      spec fault = grammar.fault_at(grammar.lines_of(file.contents), line) else :control_character
-      prove is_bad(BadLine { place: Place { file: file.name, line }, fault }, files)
-    }
-  }
-}
-
-proof fn written_values_have_no_control(sections: [Section], files: [File]) {
-  require are_sections_of(sections, files)
-  decreases files.size
-  claim have_no_control_in_values(sections)
-
-  if files.last() is some(file) {
-    spec lines = grammar.lines_of(file.contents)
-    spec start = sections.size - grammar.header_lines(lines, lines.size).size
-    written_values_have_no_control(sections[..start], files[..files.size - 1])
-    prove every line in lines {
-      if grammar.meaning(line) is :setting(_, value) { not grammar.has_control(value) }
-    }
-
-    prove have_no_control_in_values(sections[start..])
-  }
 }

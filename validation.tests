@@ -1,6 +1,7 @@
 import ./declarations { Allowed, DeclaredKey, optional_key }
 import ./helpers { all_characters, is_blank, shows }
 import ./snapshot { File }
+import ./syntax { Place, Setting }
 
 const route_rules: List<ReferenceRule> = [
   ReferenceRule { from_kind: "route", key: "pool", to_kind: "pool" },
