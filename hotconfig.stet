@@ -126,10 +126,14 @@ spec fn Watcher.is_new(
 // can be started, which leaves the watcher as it was before the call.
 export fn Watcher.next(edit self) waits -> Update fails NoAnswer {
   claim never uses files except [files.read]
+
+  // Only a config that's applied comes into force, and it has the next version.
   claim if succeeds and result is :applied(config) {
     all_references_resolve(config.sections, @rules)
       and fit_if_declared(config.sections, @kinds)
       and have_their_defaults(config.sections, @kinds)
+      and last Poller.next returned read
+      and is_faithful_to(as_written(config.sections), read, @poller.size_limit)
       and config.version == (old self).version() + 1
       and @in_force == config
   } else {
@@ -139,23 +143,6 @@ export fn Watcher.next(edit self) waits -> Update fails NoAnswer {
   // The update is the check's verdict on the files that this call read.
   claim if succeeds {
     last Poller.next returned read and is_verdict(result, validation.check(read, @rules, @kinds))
-  }
-
-  // Apart from its defaults, an applied config is all that those files say, and nothing else.
-  // They're within the limit.
-  claim if succeeds and result is :applied(config) {
-    last Poller.next returned read
-      and read.unreadable.is_empty()
-      and read.too_large is none
-      and are_sections_of(as_written(config.sections), read.files)
-      and read.bytes_held() <= @poller.size_limit
-  }
-
-  // A file that a crash has padded with zeros never goes live, and nor does a control character.
-  claim if succeeds and result is :applied(config) {
-    last Poller.next returned read
-      and have_no_zero_byte(read.files)
-      and have_no_control_in_values(as_written(config.sections))
   }
 
   // The poller carries on from where it was, and whatever it gives out reaches the server.
@@ -186,12 +173,22 @@ export fn Watcher.next(edit self) waits -> Update fails NoAnswer {
 // Returns the last config that was applied, or none if there hasn't been one.
 export fn Watcher.current(self) -> Config? {
   claim result == @in_force
-  claim if result is some(config) { all_references_resolve(config.sections, @rules) }
 
   @in_force
 }
 
 spec fn Watcher.version(self) -> Int { @in_force?.version else 0 }
+
+// The sections are all that the files say, and nothing else. The files were all read, are within
+// the limit, and aren't damaged, as by a crash that pads one with zeros.
+spec fn is_faithful_to(written: [Section], read: Snapshot, size_limit: Int) -> Bool {
+  are_sections_of(written, read.files)
+    and read.unreadable.is_empty()
+    and read.too_large is none
+    and read.bytes_held() <= size_limit
+    and have_no_zero_byte(read.files)
+    and have_no_control_in_values(written)
+}
 
 spec fn is_verdict(update: Update, checked: Checked) -> Bool {
   match update {

@@ -30,18 +30,14 @@ pub fn check(
 ) -> Checked {
   proved require if kinds is some(declared) { are_sound(declared, rules) }
 
-  // Every broken reference is reported, and nothing else is reported as one.
-  claim every reference: Reference {
-    result.problems.has(:broken_reference(reference))
-      == is_broken(reference, result.sections, rules)
-  }
+  // A set is accepted just if it's valid and fits, so good files are never turned away. Its
+  // defaults don't spoil the fit.
+  claim result.problems.is_empty()
+    == (is_valid(snapshot, result.sections, rules)
+      and fit_if_declared(as_written(result.sections), kinds))
+  claim if result.problems.is_empty() { fit_if_declared(result.sections, kinds) }
 
-  claim if result.problems.is_empty() {
-    all_references_resolve(result.sections, rules)
-      and fit_if_declared(result.sections, kinds)
-      and snapshot.unreadable.is_empty()
-  }
-
+  // The sections are what the files say, and the defaults that are due.
   claim are_sections_of(as_written(result.sections), snapshot.files)
   claim have_their_defaults(result.sections, kinds)
 
@@ -49,6 +45,12 @@ pub fn check(
   // none that was written has a control character.
   claim if result.problems.is_empty() { have_no_zero_byte(snapshot.files) }
   claim have_no_control_in_values(as_written(result.sections))
+
+  // Every broken reference is reported, and nothing else is reported as one.
+  claim every reference: Reference {
+    result.problems.has(:broken_reference(reference))
+      == is_broken(reference, result.sections, rules)
+  }
 
   // Every other problem is reported too, and none is made up.
   claim every bad: BadLine {
@@ -77,11 +79,6 @@ pub fn check(
         and has_config_file(snapshot)
         and is_breach(breach, as_written(result.sections), declared))
   }
-
-  // Good files are never turned away, and no name in an accepted set has two meanings.
-  claim result.problems.is_empty()
-    == (is_valid(snapshot, result.sections, rules)
-      and fit_if_declared(as_written(result.sections), kinds))
 
   parsed = parse_all(snapshot.files)
   var sections = take parsed.sections
