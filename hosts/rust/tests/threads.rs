@@ -2,26 +2,17 @@
 //! their timers, so these tests have a process to themselves, and take turns.
 mod common;
 mod shortage;
+mod watching;
 
 use common::Folder;
-use std::future::Future;
-use std::pin::{pin, Pin};
-use std::sync::{Mutex, MutexGuard, PoisonError};
-use std::task::{Context, Poll, Waker};
-use std::time::{Duration, Instant};
+use std::pin::pin;
+use std::time::Duration;
 use std::{env, thread};
 use stet_hotconfig::{stet, Config, Timing, Update, Watcher};
-
-const QUIET: Duration = Duration::from_millis(30);
-const PATIENCE: Duration = Duration::from_secs(60);
+use watching::{applied, next_within, poll_for, take_turn, watch, PATIENCE, QUIET};
 
 /// The timers' thread ends once it has been idle for this long.
 const PAUSE: Duration = Duration::from_millis(500);
-
-fn take_turn() -> MutexGuard<'static, ()> {
-    static TURN: Mutex<()> = Mutex::new(());
-    TURN.lock().unwrap_or_else(PoisonError::into_inner)
-}
 
 fn without_threads<T>(work: impl FnOnce() -> T) -> T {
     let home = Folder::new("shortage");
@@ -30,30 +21,6 @@ fn without_threads<T>(work: impl FnOnce() -> T) -> T {
     let result = work();
     assert!(home.path.join("refused").exists(), "nothing asked for a thread");
     result
-}
-
-fn watch(folder: &Folder) -> Watcher {
-    let timing =
-        Timing { quiet_interval: QUIET.into(), poll_interval: stet::Micros::from_millis(3) };
-    Watcher::new(folder.path.to_str().unwrap(), &[], &timing).unwrap()
-}
-
-fn poll_for<F: Future>(mut call: Pin<&mut F>, time: Duration) -> Option<F::Output> {
-    let deadline = Instant::now() + time;
-    loop {
-        match call.as_mut().poll(&mut Context::from_waker(Waker::noop())) {
-            Poll::Ready(result) => return Some(result),
-            Poll::Pending if Instant::now() >= deadline => return None,
-            Poll::Pending => thread::sleep(Duration::from_millis(1)),
-        }
-    }
-}
-
-fn applied(watcher: &mut Watcher) -> Config {
-    match poll_for(pin!(watcher.next()), PATIENCE) {
-        Some(Ok(Update::Applied(config))) => config,
-        other => panic!("expected a config, but got {other:?}"),
-    }
 }
 
 /// README.md tells a server to look for this error, and then to call again.
@@ -102,7 +69,7 @@ fn a_watcher_outlives_a_shortage_before_its_next_scan_is_due() {
     folder.save("a.conf", "[pool web]\n");
     let timing = Timing { quiet_interval: QUIET.into(), poll_interval: (PAUSE * 6).into() };
     let mut watcher = Watcher::new(folder.path.to_str().unwrap(), &[], &timing).unwrap();
-    assert!(poll_for(pin!(watcher.next()), Duration::ZERO).is_none());
+    assert!(next_within(&mut watcher, Duration::ZERO).is_none());
 
     call_without_threads(&mut watcher);
     assert_eq!(applied(&mut watcher).version, 1);
@@ -171,8 +138,8 @@ impl Case {
     }
 
     fn call_for(&mut self, time: Duration) {
-        if let Some(update) = poll_for(pin!(self.watcher.next()), time) {
-            self.expected.hear(update.unwrap());
+        if let Some(update) = next_within(&mut self.watcher, time) {
+            self.expected.hear(update);
         }
     }
 

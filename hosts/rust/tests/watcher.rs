@@ -1,58 +1,21 @@
 //! Calls the library on real folders, with the real clock.
 mod common;
+mod watching;
 
 use common::Folder;
 use std::ffi::OsStr;
-use std::future::Future;
 use std::os::unix::{ffi::OsStrExt, fs::symlink, fs::PermissionsExt};
-use std::pin::pin;
-use std::sync::{Mutex, MutexGuard, PoisonError};
-use std::task::{Context, Poll, Waker};
 use std::time::{Duration, Instant};
 use std::{env, fs, process::Command, thread};
 use stet_hotconfig::{
     stet, Allowed, BadDeclaration, Breach, Config, DeclaredKey, DeclaredKind, Place, Problem,
-    ReferenceRule, Setting, Timing, Update, Watcher, WatcherWithKindsFailure, DEFAULT_SIZE_LIMIT,
+    Setting, Timing, Update, Watcher, WatcherWithKindsFailure, DEFAULT_SIZE_LIMIT,
 };
-
-const QUIET: Duration = Duration::from_millis(30);
-const PATIENCE: Duration = Duration::from_secs(60);
-
-fn rules() -> [ReferenceRule; 1] {
-    [ReferenceRule { from_kind: "route".into(), key: "pool".into(), to_kind: "pool".into() }]
-}
-
-fn timing() -> Timing {
-    Timing { quiet_interval: QUIET.into(), poll_interval: stet::Micros::from_millis(3) }
-}
-
-fn watch(folder: &Folder) -> Watcher {
-    Watcher::new(folder.path.to_str().unwrap(), &rules(), &timing()).unwrap()
-}
+use watching::{applied, next_within, rules, take_turn, timing, watch, PATIENCE, QUIET};
 
 fn watch_up_to(folder: &Folder, size_limit: i64) -> Watcher {
     let path = folder.path.to_str().unwrap();
     Watcher::with_size_limit(path, &rules(), &timing(), size_limit).unwrap()
-}
-
-/// Drops the call if it isn't done in time, as a `select!` with a timer would.
-fn next_within(watcher: &mut Watcher, time: Duration) -> Option<Update> {
-    let deadline = Instant::now() + time;
-    let mut call = pin!(watcher.next());
-    loop {
-        match call.as_mut().poll(&mut Context::from_waker(Waker::noop())) {
-            Poll::Ready(update) => return Some(update.unwrap()),
-            Poll::Pending if Instant::now() >= deadline => return None,
-            Poll::Pending => thread::sleep(Duration::from_millis(1)),
-        }
-    }
-}
-
-fn applied(watcher: &mut Watcher) -> Config {
-    match next_within(watcher, PATIENCE) {
-        Some(Update::Applied(config)) => config,
-        other => panic!("expected a config, but got {other:?}"),
-    }
 }
 
 fn rejected(watcher: &mut Watcher) -> Vec<Problem> {
@@ -430,15 +393,9 @@ fn every_section_of_a_large_set_gets_its_default() {
     assert!(found.eq(expected.chain([setting("b.conf", 2, false)])));
 }
 
-/// The tests share one working directory, so those that change it take turns.
-fn own_working_directory() -> MutexGuard<'static, ()> {
-    static TURN: Mutex<()> = Mutex::new(());
-    TURN.lock().unwrap_or_else(PoisonError::into_inner)
-}
-
 #[test]
 fn another_directorys_folder_of_the_same_name_is_not_read() {
-    let _turn = own_working_directory();
+    let _turn = take_turn();
     let (one, two) = (Folder::new("one"), Folder::new("two"));
     one.save("pools.conf", "[pool web]\n");
     two.save("pools.conf", "[pool stranger]\n");
@@ -458,7 +415,7 @@ fn another_directorys_folder_of_the_same_name_is_not_read() {
 
 #[test]
 fn a_relative_folder_may_come_later_as_a_link_that_is_swapped() {
-    let _turn = own_working_directory();
+    let _turn = take_turn();
     let home = Folder::new("live");
     env::set_current_dir(&home.path).unwrap();
     let mut watcher = Watcher::new("live", &rules(), &timing()).unwrap();
@@ -478,7 +435,7 @@ fn a_relative_folder_may_come_later_as_a_link_that_is_swapped() {
 
 #[test]
 fn a_relative_path_keeps_its_meaning_however_it_is_spelled() {
-    let _turn = own_working_directory();
+    let _turn = take_turn();
     let folder = Folder::new("spellings");
     folder.save("pools.conf", "[pool web]\n");
     let not_utf8 = folder.path.join(OsStr::from_bytes(b"caf\xe9"));
@@ -504,7 +461,7 @@ fn a_relative_path_keeps_its_meaning_however_it_is_spelled() {
 
 #[test]
 fn a_relative_path_is_an_error_if_the_working_directory_is_gone() {
-    let _turn = own_working_directory();
+    let _turn = take_turn();
     let folder = Folder::new("gone");
     env::set_current_dir(&folder.path).unwrap();
     fs::remove_dir(&folder.path).unwrap();
