@@ -1,5 +1,5 @@
 import unicode
-import ./helpers { all_characters, shows }
+import ./tests/character_model { all_characters, shows }
 
 fn at(line: Size) -> Place { Place { file: "a.conf", line } }
 

@@ -1,4 +1,4 @@
-// Which characters don't show, worked out from NOTES.md for several modules' tests.
+// A plain model of which characters show, worked out from NOTES.md.
 
 import unicode
 
