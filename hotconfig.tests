@@ -9,48 +9,6 @@ import ./syntax { Place, Setting }
 
 with Fs, Disk, FileInfo, FileControl = FakeDisk.new()
 
-const pool_rule = ReferenceRule { from_kind: "route", key: "pool", to_kind: "pool" }
-
-const test_timing = Timing { quiet_interval: 1s, poll_interval: 100ms }
-
-fn watch() -> Watcher { Watcher.new("conf", [pool_rule], test_timing) }
-
-fn watch_up_to(size_limit: SizeLimit) -> Watcher {
-  Watcher.with_size_limit("conf", [pool_rule], test_timing, size_limit)
-}
-
-fn too_large(total: Int, limit: Int, largest: Str) -> Text {
-  "the files add up to {total} bytes, over the limit of {limit}, and the largest is {largest}"
-}
-
-fn save_route(pool: Str) {
-  Fs.write_file("conf/routes.conf", "[route shop]\npool = {pool}\n")
-}
-
-fn save_pool(pool: Str) { Fs.write_file("conf/pools.conf", "[pool {pool}]\n") }
-
-fn Config.summary(self) -> Text {
-  "v{@version}: {@sections.map(section => section.name).join(" ")}"
-}
-
-// Describes the next update, or says "nothing" if none comes in time.
-fn Watcher.await_for(edit self, time: Duration) -> Text {
-  match tasks.limit_waits(time, () => @next()) catch NoAnswer {} { return "nothing" } {
-    :applied(config) => config.summary()
-    :rejected(problems) => problems.map(problem => "{problem}").join("; ")
-  }
-}
-
-// Returns a watcher that has applied its first config.
-fn watch_good_files() -> Watcher {
-  save_pool("web")
-  save_route("web")
-  var watcher = watch()
-  expect watcher.current() is none
-  expect watcher.await_for(1m) == "v1: web shop"
-  watcher
-}
-
 test "a config has every section and setting of the folder, each with its file and line" {
   Fs.write_file("conf/c.conf", "# Pools\n\n[pool web]\n")
   Fs.write_file("conf/b.conf", "")
@@ -73,30 +31,30 @@ test "a config has every section and setting of the folder, each with its file a
 test "a rename across two files is applied as one change" {
   var watcher = watch_good_files()
   save_route("api")
-  expect watcher.await_for(500ms) == "nothing"
+  expect await_for(edit watcher, 500ms) == "nothing"
   save_pool("api")
-  expect watcher.await_for(1m) == "v2: api shop"
-  expect watcher.await_for(1m) == "nothing"
+  expect await_for(edit watcher, 1m) == "v2: api shop"
+  expect await_for(edit watcher, 1m) == "nothing"
 }
 
 test "a rename that stops halfway is rejected, and the last good config stays in force" {
   var watcher = watch_good_files()
   save_pool("api")
-  expect watcher.await_for(1m) == `routes.conf:2: pool "web" isn't defined`
-  expect watcher.current()?.summary() == "v1: web shop"
-  expect watcher.await_for(1m) == "nothing"
+  expect await_for(edit watcher, 1m) == `routes.conf:2: pool "web" isn't defined`
+  expect summary_in_force(watcher) == "v1: web shop"
+  expect await_for(edit watcher, 1m) == "nothing"
 
   save_route("api")
-  expect watcher.await_for(1m) == "v2: api shop"
-  expect watcher.current()?.summary() == "v2: api shop"
+  expect await_for(edit watcher, 1m) == "v2: api shop"
+  expect summary_in_force(watcher) == "v2: api shop"
 }
 
 test "going back to the old files gives a new version" {
   var watcher = watch_good_files()
   io.remove("conf/pools.conf")
-  expect watcher.await_for(1m) == `routes.conf:2: pool "web" isn't defined`
+  expect await_for(edit watcher, 1m) == `routes.conf:2: pool "web" isn't defined`
   save_pool("web")
-  expect watcher.await_for(1m) == "v2: web shop"
+  expect await_for(edit watcher, 1m) == "v2: web shop"
 }
 
 test "a server that was busy gets the newest files, and not those in between" {
@@ -107,7 +65,7 @@ test "a server that was busy gets the newest files, and not those in between" {
     save_route(pool)
   }
 
-  expect watcher.await_for(1m) == "v2: third shop"
+  expect await_for(edit watcher, 1m) == "v2: third shop"
 }
 
 test "an editor's swap file doesn't hold up a change" {
@@ -115,7 +73,7 @@ test "an editor's swap file doesn't hold up a change" {
   Fs.write_file("conf/tiers.conf", "[tier gold]")
   updates = [1, 2, 3, 4].map(n => {
     Fs.write_file("conf/.routes.conf.swp", "x".repeat(n))
-    watcher.await_for(400ms)
+    await_for(edit watcher, 400ms)
   })
 
   expect updates.filter(update => update != "nothing") == ["v2: web shop gold"]
@@ -123,12 +81,12 @@ test "an editor's swap file doesn't hold up a change" {
 
 test "a watcher can start before its folder is ready" {
   var watcher = watch()
-  expect watcher.await_for(1m) == "the folder can't be read: no such file or folder"
+  expect await_for(edit watcher, 1m) == "the folder can't be read: no such file or folder"
   io.make_folders("conf")
-  expect watcher.await_for(1m) == "the folder has no .conf files"
+  expect await_for(edit watcher, 1m) == "the folder has no .conf files"
   expect watcher.current() is none
   save_pool("web")
-  expect watcher.await_for(1m) == "v1: web"
+  expect await_for(edit watcher, 1m) == "v1: web"
 }
 
 test "only a relative path needs the working directory" {
@@ -136,12 +94,12 @@ test "only a relative path needs the working directory" {
   Disk.real_path.answer_next(:failed(:missing))
   var watcher = Watcher.new("/here/conf", [], test_timing)
   expect watch() fails NoWorkingDirectory { reason: :missing }
-  expect watcher.await_for(1m) == "v1: web"
+  expect await_for(edit watcher, 1m) == "v1: web"
 }
 
 test "a path that no folder can have is an ordinary rejection" {
   var watcher = Watcher.new(each("\0", "/here/conf\0"), [], test_timing)
-  expect watcher.await_for(1m) == "the folder can't be read: {FsError.invalid}"
+  expect await_for(edit watcher, 1m) == "the folder can't be read: {FsError.invalid}"
 }
 
 test "one empty file is an empty config" {
@@ -154,36 +112,36 @@ test "one empty file is an empty config" {
 test "a file that can't be read keeps the others from being applied" {
   var watcher = watch_good_files()
   Fs.denied = ["conf/routes.conf"]
-  expect watcher.await_for(1m) == "routes.conf can't be read: access is denied"
+  expect await_for(edit watcher, 1m) == "routes.conf can't be read: access is denied"
   Fs.denied = []
-  expect watcher.await_for(1m) == "v2: web shop"
+  expect await_for(edit watcher, 1m) == "v2: web shop"
 }
 
 test "a set of exactly the limit is applied, and one byte more is rejected" {
   save_pool("web")
   save_route("web")
   var watcher = watch_up_to(35)
-  expect watcher.await_for(1m) == "v1: web shop"
+  expect await_for(edit watcher, 1m) == "v1: web shop"
 
   Fs.write_file("conf/routes.conf", "[route shop]\npool = web\n\n")
-  expect watcher.await_for(1m) == too_large(36, 35, "routes.conf")
-  expect watcher.current()?.summary() == "v1: web shop"
-  expect watcher.await_for(1m) == "nothing"
+  expect await_for(edit watcher, 1m) == too_large(36, 35, "routes.conf")
+  expect summary_in_force(watcher) == "v1: web shop"
+  expect await_for(edit watcher, 1m) == "nothing"
 
   save_route("web")
-  expect watcher.await_for(1m) == "v2: web shop"
+  expect await_for(edit watcher, 1m) == "v2: web shop"
 }
 
 test "a tie for the largest goes to the first name, and only config files count" {
   Fs.write_file("conf/a.conf", "[pool web]\n")
   Fs.write_file("conf/b.conf", "[pool api]\n")
   var watcher = watch_up_to(21)
-  expect watcher.await_for(1m) == too_large(22, 21, "a.conf")
+  expect await_for(edit watcher, 1m) == too_large(22, 21, "a.conf")
   expect watcher.current() is none
 
   io.remove("conf/a.conf")
   for name in ["dump.sql", ".old.conf"] { Fs.write_file("conf/{name}", "x".repeat(1000)) }
-  expect watcher.await_for(1m) == "v1: api"
+  expect await_for(edit watcher, 1m) == "v1: api"
 }
 
 const pools_file = "[pool web]\nserver = a:80\nserver = b:80\n"
@@ -198,49 +156,42 @@ fn watch_declared(
   Fs.write_file("conf/pools.conf", pools_file)
   Fs.write_file("conf/routes.conf", routes_file)
   var watcher = Watcher.with_kinds("conf", router_rules, test_timing, size_limit, kinds)
-  expect watcher.await_for(1m) == "v1: web shop"
+  expect await_for(edit watcher, 1m) == "v1: web shop"
   watcher
-}
-
-fn Watcher.expect_problems(edit self, problems: [Text]) {
-  in_force = @current()
-  expect @await_for(1m) == problems.join("; ")
-  expect @current() == in_force
-  expect @await_for(1m) == "nothing"
 }
 
 test "a misspelled key is rejected, but only if there are declarations" {
   var watcher = watch_declared()
   Fs.write_file("conf/routes.conf", routes_file.replace("pool =", "pol ="))
-  watcher.expect_problems([
+  expect_problems(edit watcher, [
     `routes.conf:1: key "pool" of kind "route" is missing`,
     `routes.conf:3: key "pol" of kind "route" is unknown`,
   ])
 
   var undeclared = Watcher.new("conf", router_rules, test_timing)
-  expect undeclared.await_for(1m) == "v1: web shop"
+  expect await_for(edit undeclared, 1m) == "v1: web shop"
 
   Fs.write_file("conf/routes.conf", routes_file)
-  expect watcher.await_for(1m) == "v2: web shop"
+  expect await_for(edit watcher, 1m) == "v2: web shop"
 }
 
 test "a misspelled kind or an emptied file lacks a kind, but a folder with no files doesn't" {
   var watcher = watch_declared()
   Fs.write_file("conf/routes.conf", "[rout shop]\npool = nowhere\n")
-  watcher.expect_problems([route_is_missing, `routes.conf:1: kind "rout" is unknown`])
+  expect_problems(edit watcher, [route_is_missing, `routes.conf:1: kind "rout" is unknown`])
 
   Fs.write_file("conf/routes.conf", "")
-  watcher.expect_problems([route_is_missing])
+  expect_problems(edit watcher, [route_is_missing])
 
   io.remove("conf/routes.conf")
   io.remove("conf/pools.conf")
-  watcher.expect_problems(["the folder has no .conf files"])
+  expect_problems(edit watcher, ["the folder has no .conf files"])
 }
 
 test "a reference is checked even if it's repeated and has a bad value" {
   var watcher = watch_declared()
   Fs.write_file("conf/routes.conf", routes_file + "pool =\npool = web\n")
-  watcher.expect_problems([
+  expect_problems(edit watcher, [
     `routes.conf:4: pool "" isn't defined`,
     `routes.conf:4: key "pool" is already set on line 3`,
     `routes.conf:4: key "pool" can't be "": expected any text that isn't empty`,
@@ -252,13 +203,13 @@ fn expect_rates(lower: Int, upper: Int, good: [Str], bad: [Str]) {
   var watcher = watch_declared(router_kinds(rate: :number(lower, upper)))
   for index, rate in good {
     Fs.write_file("conf/tiers.conf", "[tier gold]\nrate = {rate}\n")
-    expect watcher.await_for(1m) == "v{index + 2}: web shop gold"
+    expect await_for(edit watcher, 1m) == "v{index + 2}: web shop gold"
     expect watcher.current()?.sections[2].settings[0].value == rate
   }
 
   for rate in bad {
     Fs.write_file("conf/tiers.conf", "[tier gold]\nrate = {rate}\n")
-    watcher.expect_problems([
+    expect_problems(edit watcher, [
       "tiers.conf:2: key \"rate\" can't be \"{rate}\": "
         + "expected a whole number from {lower} to {upper}, written plainly",
     ])
@@ -278,7 +229,7 @@ test "a number has to be plain, and fit in 64 bits, with the widest bounds" {
 test "a bad line supplies no key, and a section with problems still defines its name" {
   var watcher = watch_declared()
   Fs.write_file("conf/pools.conf", "[pool web]\nserver a:80\nbalance = Least_busy\n")
-  watcher.expect_problems([
+  expect_problems(edit watcher, [
     `pools.conf:1: key "server" of kind "pool" is missing`,
     "pools.conf:2: expected `key = value`",
     `pools.conf:3: key "balance" can't be "Least_busy": expected "round_robin" or "least_busy"`,
@@ -289,7 +240,7 @@ test "the settings below a bad header supply no key, and aren't checked" {
   pool = DeclaredKind { name: "pool", is_required: false, keys: [required_key("server")] }
   Fs.write_file("conf/a.conf", "[pool a]\n\u{a0}[pool b]\nserver = b:80\nsrever = c:80\n")
   var watcher = Watcher.with_kinds("conf", [], test_timing, default_size_limit, [pool])
-  watcher.expect_problems([
+  expect_problems(edit watcher, [
     `a.conf:1: key "server" of kind "pool" is missing`,
     "a.conf:2: the header has an invisible character before its `[`",
   ])
@@ -298,7 +249,7 @@ test "the settings below a bad header supply no key, and aren't checked" {
 test "a duplicate section is checked alone" {
   var watcher = watch_declared()
   Fs.write_file("conf/shop2.conf", "[route shop]\n")
-  watcher.expect_problems([
+  expect_problems(edit watcher, [
     `shop2.conf:1: route "shop" is already defined at routes.conf:1`,
     `shop2.conf:1: key "prefix" of kind "route" is missing`,
     `shop2.conf:1: key "pool" of kind "route" is missing`,
@@ -308,19 +259,19 @@ test "a duplicate section is checked alone" {
 test "a set that's too large has no other problem, but an unreadable file supplies no kind" {
   var watcher = watch_declared(size_limit: 78)
   Fs.write_file("conf/routes.conf", routes_file.replace("pool =", "pooll ="))
-  watcher.expect_problems([too_large(79, 78, "routes.conf")])
+  expect_problems(edit watcher, [too_large(79, 78, "routes.conf")])
 
   io.remove("conf/routes.conf")
   io.make_folders("conf/routes.conf")
-  watcher.expect_problems([route_is_missing, "routes.conf can't be read: it's a folder"])
+  expect_problems(edit watcher, [route_is_missing, "routes.conf can't be read: it's a folder"])
 
   io.remove("conf/pools.conf")
-  watcher.expect_problems([route_is_missing, "routes.conf can't be read: it's a folder"])
+  expect_problems(edit watcher, [route_is_missing, "routes.conf can't be read: it's a folder"])
 }
 
 test "a folder that can't be read has no other problem" {
   var watcher = Watcher.with_kinds("conf", [], test_timing, 78, router_kinds())
-  watcher.expect_problems(["the folder can't be read: no such file or folder"])
+  expect_problems(edit watcher, ["the folder can't be read: no such file or folder"])
 }
 
 test "bad declarations are refused when the watcher is made" {
@@ -372,7 +323,7 @@ fn watch_with_defaults(size_limit: SizeLimit = default_size_limit) -> Watcher {
   kinds = kinds_with_defaults()
   var watcher = Watcher.with_kinds("conf", router_rules, test_timing, size_limit, kinds)
   :applied(config) = watcher.next() else panic("the files are valid")
-  expect config.summary() == "v1: web shop free gold"
+  expect summary(config) == "v1: web shop free gold"
   expect watcher.current() == config
   watcher
 }
@@ -393,7 +344,7 @@ test "a written value stands in for the default, even an equal one, until it's r
     ("", "default tier = free at routes.conf:1"),
   ] {
     Fs.write_file("conf/routes.conf", routes_file + line)
-    expect watcher.await_for(1m) == "v{index + 2}: web shop free gold"
+    expect await_for(edit watcher, 1m) == "v{index + 2}: web shop free gold"
     expect watcher.settings_of("shop") == shop_as_written + [expected]
   }
 }
@@ -401,7 +352,7 @@ test "a written value stands in for the default, even an equal one, until it's r
 test "a default isn't added to the values of a key that may repeat" {
   var watcher = watch_with_defaults()
   Fs.write_file("conf/pools.conf", one_server + "retry_on = 502\nretry_on = 504\n")
-  expect watcher.await_for(1m) == "v2: web shop free gold"
+  expect await_for(edit watcher, 1m) == "v2: web shop free gold"
   expect watcher.settings_of("web") == [
     "server = a:80 at pools.conf:2",
     "retry_on = 502 at pools.conf:3",
@@ -413,19 +364,19 @@ test "a default isn't added to the values of a key that may repeat" {
 test "a default doesn't cover for an empty value or a misspelled key" {
   var watcher = watch_with_defaults()
   Fs.write_file("conf/pools.conf", one_server + "balance =\n")
-  watcher.expect_problems([
+  expect_problems(edit watcher, [
     `pools.conf:3: key "balance" can't be "": expected "round_robin" or "least_busy"`,
   ])
 
   Fs.write_file("conf/pools.conf", one_server + "balanse = least_busy\n")
-  watcher.expect_problems([`pools.conf:3: key "balanse" of kind "pool" is unknown`])
+  expect_problems(edit watcher, [`pools.conf:3: key "balanse" of kind "pool" is unknown`])
   expect watcher.settings_of("web") == web_with_defaults
 }
 
 test "each section gets just the defaults that it lacks, at its own header" {
   var watcher = watch_with_defaults()
   Fs.write_file("conf/pools.conf", one_server + "[pool api]\nbalance = least_busy\nserver = b:80\n")
-  expect watcher.await_for(1m) == "v2: web api shop free gold"
+  expect await_for(edit watcher, 1m) == "v2: web api shop free gold"
   expect watcher.settings_of("web") == web_with_defaults
   expect watcher.settings_of("api") == [
     "balance = least_busy at pools.conf:4",
@@ -437,10 +388,10 @@ test "each section gets just the defaults that it lacks, at its own header" {
 test "a default that names nothing is a broken reference, but only where it's used" {
   var watcher = watch_with_defaults()
   Fs.write_file("conf/tiers.conf", "[tier gold]\nrate = 500\n")
-  watcher.expect_problems([`routes.conf:1: tier "free" isn't defined`])
+  expect_problems(edit watcher, [`routes.conf:1: tier "free" isn't defined`])
 
   Fs.write_file("conf/routes.conf", routes_file + "tier = gold\n")
-  expect watcher.await_for(1m) == "v2: web shop gold"
+  expect await_for(edit watcher, 1m) == "v2: web shop gold"
 }
 
 test "a bad default is refused when the watcher is made" {
@@ -493,22 +444,22 @@ test "a file that seems to change during every read is reported once, after the 
 
   // The reads come at 1s, 2.1s and 3.2s.
   with FileInfo = mount {
-    expect watcher.await_for(3150ms) == "nothing"
-    expect watcher.await_for(100ms)
+    expect await_for(edit watcher, 3150ms) == "nothing"
+    expect await_for(edit watcher, 100ms)
       == "pools.conf can't be read: it seems to change during every read; "
         + `routes.conf:2: pool "web" isn't defined`
-    expect watcher.await_for(1m) == "nothing"
+    expect await_for(edit watcher, 1m) == "nothing"
   }
 
-  expect watcher.await_for(2s) == "v1: web shop"
+  expect await_for(edit watcher, 2s) == "v1: web shop"
 }
 
 test "two reads that seem to meet a change aren't reported" {
   mount = save_on_odd_mount()
   var watcher = watch()
-  with FileInfo = mount { expect watcher.await_for(3150ms) == "nothing" }
+  with FileInfo = mount { expect await_for(edit watcher, 3150ms) == "nothing" }
   expect Disk.open.calls.size == 2
-  expect watcher.await_for(100ms) == "v1: web shop"
+  expect await_for(edit watcher, 100ms) == "v1: web shop"
 }
 
 type FileName = a | b | c
@@ -589,26 +540,26 @@ test "after any edits, the update and the config in force agree with a plain mod
       }
 
       // Even if every step is one of these, they don't add up to a quiet interval.
-      :await_briefly => expect watcher.await_for(30ms) == "nothing"
+      :await_briefly => expect await_for(edit watcher, 30ms) == "nothing"
       :await_result => {
         if heard != saves {
           (names, problems) = judge(files, size_limit)
           if problems.is_empty() {
             version += 1
             in_force = "v{version}: {names.join(" ")}"
-            expect watcher.await_for(2s) == in_force
+            expect await_for(edit watcher, 2s) == in_force
           } else {
-            expect watcher.await_for(2s) == problems.join("; ")
+            expect await_for(edit watcher, 2s) == problems.join("; ")
           }
 
           heard = saves
         }
 
-        expect watcher.await_for(2s) == "nothing"
+        expect await_for(edit watcher, 2s) == "nothing"
       }
     }
 
-    expect watcher.current()?.summary() == in_force
+    expect summary_in_force(watcher) == in_force
   }
 }
 
@@ -616,7 +567,7 @@ test "whatever fails, only whole configs are applied, in order, and the last one
   var watcher = watch_good_files()
   (during, _) = simulate(
     () => tasks.all(
-      () => [1, 2, 3].map(_ => watcher.await_for(2s)),
+      () => [1, 2, 3].map(_ => await_for(edit watcher, 2s)),
       () => for pool in ["second", "third"] {
         save_route(pool)
         sim.sleep(300ms)
@@ -625,7 +576,7 @@ test "whatever fails, only whole configs are applied, in order, and the last one
       },
     )
   )
-  updates = during + [1, 2, 3].map(_ => watcher.await_for(2s))
+  updates = during + [1, 2, 3].map(_ => await_for(edit watcher, 2s))
 
   expect updates.filter(update => update.starts_with("v")) is ["v2: third shop"]
     | ["v2: second shop", "v3: third shop"]
