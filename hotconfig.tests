@@ -1,13 +1,12 @@
-import file_details
 import io
 import sim
 import system { FakeDisk, FsError }
 import tasks
-import unix { FileInfo, Metadata }
-import ./declarations { Allowed, kinds_with_defaults, required_key, router_kinds, router_rules }
 import ./syntax { Place, Setting }
 
 with Fs, Disk, FileInfo, FileControl = FakeDisk.new()
+
+// What a config holds.
 
 test "a config has every section and setting of the folder, each with its file and line" {
   Fs.write_file("conf/c.conf", "# Pools\n\n[pool web]\n")
@@ -27,6 +26,15 @@ test "a config has every section and setting of the folder, each with its file a
     Section { kind: "pool", name: "web", place: Place { file: "c.conf", line: 3 } },
   ]
 }
+
+test "one empty file is an empty config" {
+  var watcher = watch_good_files()
+  io.remove("conf/routes.conf")
+  Fs.write_file("conf/pools.conf", "")
+  expect watcher.next() == :applied(Config { version: 2, sections: [] })
+}
+
+// Edits, and the versions that they get.
 
 test "a rename across two files is applied as one change" {
   var watcher = watch_good_files()
@@ -79,6 +87,28 @@ test "an editor's swap file doesn't hold up a change" {
   expect updates.filter(update => update != "nothing") == ["v2: web shop gold"]
 }
 
+test "whatever fails, only whole configs are applied, in order, and the last one arrives" {
+  var watcher = watch_good_files()
+  (during, _) = simulate(
+    () => tasks.all(
+      () => [1, 2, 3].map(_ => await_for(edit watcher, 2s)),
+      () => for pool in ["second", "third"] {
+        save_route(pool)
+        sim.sleep(300ms)
+        save_pool(pool)
+        sim.sleep(1100ms)
+      },
+    )
+  )
+  updates = during + [1, 2, 3].map(_ => await_for(edit watcher, 2s))
+
+  expect updates.filter(update => update.starts_with("v")) is ["v2: third shop"]
+    | ["v2: second shop", "v3: third shop"]
+  expect watcher.current()?.sections[0].name == "third"
+}
+
+// Folders and files that can't be read.
+
 test "a watcher can start before its folder is ready" {
   var watcher = watch()
   expect await_for(edit watcher, 1m) == "the folder can't be read: no such file or folder"
@@ -102,13 +132,6 @@ test "a path that no folder can have is an ordinary rejection" {
   expect await_for(edit watcher, 1m) == "the folder can't be read: {FsError.invalid}"
 }
 
-test "one empty file is an empty config" {
-  var watcher = watch_good_files()
-  io.remove("conf/routes.conf")
-  Fs.write_file("conf/pools.conf", "")
-  expect watcher.next() == :applied(Config { version: 2, sections: [] })
-}
-
 test "a file that can't be read keeps the others from being applied" {
   var watcher = watch_good_files()
   Fs.denied = ["conf/routes.conf"]
@@ -116,6 +139,8 @@ test "a file that can't be read keeps the others from being applied" {
   Fs.denied = []
   expect await_for(edit watcher, 1m) == "v2: web shop"
 }
+
+// The size limit.
 
 test "a set of exactly the limit is applied, and one byte more is rejected" {
   save_pool("web")
@@ -142,443 +167,4 @@ test "a tie for the largest goes to the first name, and only config files count"
   io.remove("conf/a.conf")
   for name in ["dump.sql", ".old.conf"] { Fs.write_file("conf/{name}", "x".repeat(1000)) }
   expect await_for(edit watcher, 1m) == "v1: api"
-}
-
-const pools_file = "[pool web]\nserver = a:80\nserver = b:80\n"
-const routes_file = "[route shop]\nprefix = /shop\npool = web\n"
-const route_is_missing = `kind "route" is required, but there's no section of it`
-
-// Returns a watcher with a router's declarations, which has applied those two files.
-fn watch_declared(
-  kinds: [DeclaredKind] = router_kinds(),
-  size_limit: SizeLimit = default_size_limit,
-) -> Watcher {
-  Fs.write_file("conf/pools.conf", pools_file)
-  Fs.write_file("conf/routes.conf", routes_file)
-  var watcher = Watcher.with_kinds("conf", router_rules, test_timing, size_limit, kinds)
-  expect await_for(edit watcher, 1m) == "v1: web shop"
-  watcher
-}
-
-test "a misspelled key is rejected, but only if there are declarations" {
-  var watcher = watch_declared()
-  Fs.write_file("conf/routes.conf", routes_file.replace("pool =", "pol ="))
-  expect_problems(edit watcher, [
-    `routes.conf:1: key "pool" of kind "route" is missing`,
-    `routes.conf:3: key "pol" of kind "route" is unknown`,
-  ])
-
-  var undeclared = Watcher.new("conf", router_rules, test_timing)
-  expect await_for(edit undeclared, 1m) == "v1: web shop"
-
-  Fs.write_file("conf/routes.conf", routes_file)
-  expect await_for(edit watcher, 1m) == "v2: web shop"
-}
-
-test "a misspelled kind or an emptied file lacks a kind, but a folder with no files doesn't" {
-  var watcher = watch_declared()
-  Fs.write_file("conf/routes.conf", "[rout shop]\npool = nowhere\n")
-  expect_problems(edit watcher, [route_is_missing, `routes.conf:1: kind "rout" is unknown`])
-
-  Fs.write_file("conf/routes.conf", "")
-  expect_problems(edit watcher, [route_is_missing])
-
-  io.remove("conf/routes.conf")
-  io.remove("conf/pools.conf")
-  expect_problems(edit watcher, ["the folder has no .conf files"])
-}
-
-test "a reference is checked even if it's repeated and has a bad value" {
-  var watcher = watch_declared()
-  Fs.write_file("conf/routes.conf", routes_file + "pool =\npool = web\n")
-  expect_problems(edit watcher, [
-    `routes.conf:4: pool "" isn't defined`,
-    `routes.conf:4: key "pool" is already set on line 3`,
-    `routes.conf:4: key "pool" can't be "": expected any text that isn't empty`,
-    `routes.conf:5: key "pool" is already set on line 3`,
-  ])
-}
-
-fn expect_rates(lower: Int, upper: Int, good: [Str], bad: [Str]) {
-  var watcher = watch_declared(router_kinds(rate: :number(lower, upper)))
-  for index, rate in good {
-    Fs.write_file("conf/tiers.conf", "[tier gold]\nrate = {rate}\n")
-    expect await_for(edit watcher, 1m) == "v{index + 2}: web shop gold"
-    expect watcher.current()?.sections[2].settings[0].value == rate
-  }
-
-  for rate in bad {
-    Fs.write_file("conf/tiers.conf", "[tier gold]\nrate = {rate}\n")
-    expect_problems(edit watcher, [
-      "tiers.conf:2: key \"rate\" can't be \"{rate}\": "
-        + "expected a whole number from {lower} to {upper}, written plainly",
-    ])
-  }
-}
-
-test "a number has to be plain, and within its bounds" {
-  bad = ["0", "10001", "010", "+5", "5.0", "1_000", "10/s", "18446744073709551617"]
-  expect_rates(1, 10_000, ["1", "10000"], bad)
-}
-
-test "a number has to be plain, and fit in 64 bits, with the widest bounds" {
-  bad = ["-0", "-", "9223372036854775808"]
-  expect_rates(Int.min_value(), Int.max_value(), ["0", "-9223372036854775808"], bad)
-}
-
-test "a bad line supplies no key, and a section with problems still defines its name" {
-  var watcher = watch_declared()
-  Fs.write_file("conf/pools.conf", "[pool web]\nserver a:80\nbalance = Least_busy\n")
-  expect_problems(edit watcher, [
-    `pools.conf:1: key "server" of kind "pool" is missing`,
-    "pools.conf:2: expected `key = value`",
-    `pools.conf:3: key "balance" can't be "Least_busy": expected "round_robin" or "least_busy"`,
-  ])
-}
-
-test "the settings below a bad header supply no key, and aren't checked" {
-  pool = DeclaredKind { name: "pool", is_required: false, keys: [required_key("server")] }
-  Fs.write_file("conf/a.conf", "[pool a]\n\u{a0}[pool b]\nserver = b:80\nsrever = c:80\n")
-  var watcher = Watcher.with_kinds("conf", [], test_timing, default_size_limit, [pool])
-  expect_problems(edit watcher, [
-    `a.conf:1: key "server" of kind "pool" is missing`,
-    "a.conf:2: the header has an invisible character before its `[`",
-  ])
-}
-
-test "a duplicate section is checked alone" {
-  var watcher = watch_declared()
-  Fs.write_file("conf/shop2.conf", "[route shop]\n")
-  expect_problems(edit watcher, [
-    `shop2.conf:1: route "shop" is already defined at routes.conf:1`,
-    `shop2.conf:1: key "prefix" of kind "route" is missing`,
-    `shop2.conf:1: key "pool" of kind "route" is missing`,
-  ])
-}
-
-test "a set that's too large has no other problem, but an unreadable file supplies no kind" {
-  var watcher = watch_declared(size_limit: 78)
-  Fs.write_file("conf/routes.conf", routes_file.replace("pool =", "pooll ="))
-  expect_problems(edit watcher, [too_large(79, 78, "routes.conf")])
-
-  io.remove("conf/routes.conf")
-  io.make_folders("conf/routes.conf")
-  expect_problems(edit watcher, [route_is_missing, "routes.conf can't be read: it's a folder"])
-
-  io.remove("conf/pools.conf")
-  expect_problems(edit watcher, [route_is_missing, "routes.conf can't be read: it's a folder"])
-}
-
-test "a folder that can't be read has no other problem" {
-  var watcher = Watcher.with_kinds("conf", [], test_timing, 78, router_kinds())
-  expect_problems(edit watcher, ["the folder can't be read: no such file or folder"])
-}
-
-test "bad declarations are refused when the watcher is made" {
-  kinds = router_kinds()
-  fallback = ReferenceRule { from_kind: "pool", key: "fallback", to_kind: "pool" }
-  expect watch_declared([]) fails :no_kinds
-  expect watch_declared(router_kinds(rate: :number(5, 4))) fails :reversed_bounds("tier", "rate")
-  expect watch_declared(kinds + [kinds[1]]) fails :kind_twice("pool")
-  expect watch_declared(router_kinds(balance: :words([]))) fails :no_words("pool", "balance")
-  expect Watcher.with_kinds(
-    "conf",
-    router_rules + [fallback],
-    test_timing,
-    78,
-    kinds,
-  ) fails :undeclared_key("pool", "fallback")
-  _ = watch_declared(router_kinds(rate: :number(5, 5)))
-}
-
-const one_server = "[pool web]\nserver = a:80\n"
-const tiers_file = "[tier free]\nrate = 10\n[tier gold]\nrate = 500\n"
-
-const web_with_defaults: List<Text> = [
-  "server = a:80 at pools.conf:2",
-  "default balance = round_robin at pools.conf:1",
-  "default retry_on = 503 at pools.conf:1",
-]
-
-const shop_as_written: List<Text> = [
-  "prefix = /shop at routes.conf:2",
-  "pool = web at routes.conf:3",
-]
-
-// Describes the settings of one section of the config in force.
-fn Watcher.settings_of(self, name: Str) -> List<Text> {
-  config = @current() else panic("a config has been applied")
-  section = config.sections.first_where(section => section.name == name) else panic("it's defined")
-  section.settings.map(setting => {
-    origin = if setting.is_default { "default " } else { "" }
-    "{origin}{setting.key} = {setting.value} at {setting.place}"
-  })
-}
-
-// Returns a watcher whose first config has three defaults. Its files add up to 109 bytes.
-fn watch_with_defaults(size_limit: SizeLimit = default_size_limit) -> Watcher {
-  Fs.write_file("conf/pools.conf", one_server)
-  Fs.write_file("conf/routes.conf", routes_file)
-  Fs.write_file("conf/tiers.conf", tiers_file)
-  kinds = kinds_with_defaults()
-  var watcher = Watcher.with_kinds("conf", router_rules, test_timing, size_limit, kinds)
-  :applied(config) = watcher.next() else panic("the files are valid")
-  expect summary(config) == "v1: web shop free gold"
-  expect watcher.current() == config
-  watcher
-}
-
-test "a config has its defaults, which count for nothing toward the size limit" {
-  watcher = watch_with_defaults(each(default_size_limit, 109))
-  expect watcher.settings_of("web") == web_with_defaults
-  expect watcher.settings_of("shop") == shop_as_written + ["default tier = free at routes.conf:1"]
-  expect watcher.settings_of("free") == ["rate = 10 at tiers.conf:2"]
-  expect watcher.settings_of("gold") == ["rate = 500 at tiers.conf:4"]
-}
-
-test "a written value stands in for the default, even an equal one, until it's removed" {
-  var watcher = watch_with_defaults()
-  for index, (line, expected) in [
-    ("tier = gold\n", "tier = gold at routes.conf:4"),
-    ("tier = free\n", "tier = free at routes.conf:4"),
-    ("", "default tier = free at routes.conf:1"),
-  ] {
-    Fs.write_file("conf/routes.conf", routes_file + line)
-    expect await_for(edit watcher, 1m) == "v{index + 2}: web shop free gold"
-    expect watcher.settings_of("shop") == shop_as_written + [expected]
-  }
-}
-
-test "a default isn't added to the values of a key that may repeat" {
-  var watcher = watch_with_defaults()
-  Fs.write_file("conf/pools.conf", one_server + "retry_on = 502\nretry_on = 504\n")
-  expect await_for(edit watcher, 1m) == "v2: web shop free gold"
-  expect watcher.settings_of("web") == [
-    "server = a:80 at pools.conf:2",
-    "retry_on = 502 at pools.conf:3",
-    "retry_on = 504 at pools.conf:4",
-    "default balance = round_robin at pools.conf:1",
-  ]
-}
-
-test "a default doesn't cover for an empty value or a misspelled key" {
-  var watcher = watch_with_defaults()
-  Fs.write_file("conf/pools.conf", one_server + "balance =\n")
-  expect_problems(edit watcher, [
-    `pools.conf:3: key "balance" can't be "": expected "round_robin" or "least_busy"`,
-  ])
-
-  Fs.write_file("conf/pools.conf", one_server + "balanse = least_busy\n")
-  expect_problems(edit watcher, [`pools.conf:3: key "balanse" of kind "pool" is unknown`])
-  expect watcher.settings_of("web") == web_with_defaults
-}
-
-test "each section gets just the defaults that it lacks, at its own header" {
-  var watcher = watch_with_defaults()
-  Fs.write_file("conf/pools.conf", one_server + "[pool api]\nbalance = least_busy\nserver = b:80\n")
-  expect await_for(edit watcher, 1m) == "v2: web api shop free gold"
-  expect watcher.settings_of("web") == web_with_defaults
-  expect watcher.settings_of("api") == [
-    "balance = least_busy at pools.conf:4",
-    "server = b:80 at pools.conf:5",
-    "default retry_on = 503 at pools.conf:3",
-  ]
-}
-
-test "a default that names nothing is a broken reference, but only where it's used" {
-  var watcher = watch_with_defaults()
-  Fs.write_file("conf/tiers.conf", "[tier gold]\nrate = 500\n")
-  expect_problems(edit watcher, [`routes.conf:1: tier "free" isn't defined`])
-
-  Fs.write_file("conf/routes.conf", routes_file + "tier = gold\n")
-  expect await_for(edit watcher, 1m) == "v2: web shop gold"
-}
-
-test "a bad default is refused when the watcher is made" {
-  var kinds = kinds_with_defaults()
-  kinds[1].keys[2].default = "600"
-  expect watch_declared(kinds) fails :bad_default("pool", "retry_on")
-  kinds[0].keys[0].default = "/"
-  expect watch_declared(kinds) fails :required_with_default("route", "prefix")
-}
-
-// A mount on which one file has another inode when it's open than its name has.
-type OddMount { inode: Int }
-
-OddMount is FileInfo {
-  forward stat,
-    id_of,
-    open_parent,
-    read_folder,
-    read_names,
-    read_link_in,
-    disk_space,
-    get_attribute,
-    read_attributes,
-    check_access,
-    has_writer_in,
-    real_path_of,
-    take_cause,
-    forget_causes,
-    are_new_files_private
-
-  fn stat_of(self, file: system.OpenFile) -> FileInfo.stat_of {
-    answer = FileInfo.stat_of(file)
-    if answer is :ok(found) and found.inode == @inode { return :ok(Metadata { ..found, inode: 0 }) }
-    answer
-  }
-}
-
-// Saves valid files, and returns a mount on which every read of pools.conf seems to meet a change.
-fn save_on_odd_mount() -> OddMount {
-  sim.set_max_delay(0s)
-  save_pool("web")
-  save_route("web")
-  file = file_details.metadata("conf/pools.conf", follow: true) else panic("it was just saved")
-  OddMount { inode: file.inode }
-}
-
-test "a file that seems to change during every read is reported once, after the third" {
-  mount = save_on_odd_mount()
-  var watcher = watch()
-
-  // The reads come at 1s, 2.1s and 3.2s.
-  with FileInfo = mount {
-    expect await_for(edit watcher, 3150ms) == "nothing"
-    expect await_for(edit watcher, 100ms)
-      == "pools.conf can't be read: it seems to change during every read; "
-        + `routes.conf:2: pool "web" isn't defined`
-    expect await_for(edit watcher, 1m) == "nothing"
-  }
-
-  expect await_for(edit watcher, 2s) == "v1: web shop"
-}
-
-test "two reads that seem to meet a change aren't reported" {
-  mount = save_on_odd_mount()
-  var watcher = watch()
-  with FileInfo = mount { expect await_for(edit watcher, 3150ms) == "nothing" }
-  expect Disk.open.calls.size == 2
-  expect await_for(edit watcher, 100ms) == "v1: web shop"
-}
-
-type FileName = a | b | c
-type Name = web | api
-type Contents = empty | garbled | pool(Name) | route(Name)
-type Edit = save(FileName, Contents) | remove(FileName) | await_briefly | await_result
-type Edits = List<Edit> where it.size <= 24
-
-fn Contents.written(self, file: FileName) -> Text {
-  match self {
-    :empty => ""
-    :garbled => "oops"
-    :pool(name) => "[pool {name.name}]"
-    :route(name) => "[route {file.name}]\npool = {name.name}"
-  }
-}
-
-// Works out from NOTES.md what a folder holds: the names of its sections, and its problems.
-fn judge(files: Map<FileName, Contents>, size_limit: Int) -> (List<Text>, List<Text>) {
-  var total = 0, largest = FileName.a, largest_size = 0
-  for file in FileName.all {
-    size = (files.get(file) else :empty).written(file).size
-    total += size
-    if size > largest_size { (largest, largest_size) = (file, size) }
-  }
-
-  if total > size_limit {
-    return ([], [too_large(total, size_limit, "{largest.name}.conf")])
-  }
-
-  var names = List<Text>(), problems = List<Text>()
-  if files.is_empty() { problems.push("the folder has no .conf files") }
-  for file in FileName.all {
-    match files.get(file) else :empty {
-      :empty => {}
-      :garbled => problems.push("{file.name}.conf:1: expected `key = value`")
-      :pool(name) => {
-        names.push(name.name)
-        if FileName.all.first_where(other => files.get(other) == :pool(name)) is some(first)
-            and first != file {
-          problems.push(
-            "{file.name}.conf:1: pool \"{name.name}\" is already defined at {first.name}.conf:1"
-          )
-        }
-      }
-      :route(name) => {
-        names.push(file.name)
-        if not files.values().has(:pool(name)) {
-          problems.push("{file.name}.conf:2: pool \"{name.name}\" isn't defined")
-        }
-      }
-    }
-  }
-
-  (names, problems)
-}
-
-test "after any edits, the update and the config in force agree with a plain model" (edits: Edits) {
-  io.make_folders("conf")
-
-  // One route, or two pools, come to exactly the lower limit.
-  size_limit = each(20, 1000)
-  var watcher = watch_up_to(size_limit), files = Map<FileName, Contents>()
-  var version = 0, in_force: Text? = none
-
-  // The number of each file's last save, now and when the server last heard.
-  var saves = Map<FileName, Int>(), heard: Map<FileName, Int>? = none
-  for number, step in edits + [:await_result] {
-    match step {
-      :save(file, contents) => {
-        Fs.write_file("conf/{file.name}.conf", contents.written(file))
-        files[file] = contents
-        saves[file] = number
-      }
-      :remove(file) => if files.swap_remove(file) is not none {
-        io.remove("conf/{file.name}.conf")
-        _ = saves.swap_remove(file)
-      }
-
-      // Even if every step is one of these, they don't add up to a quiet interval.
-      :await_briefly => expect await_for(edit watcher, 30ms) == "nothing"
-      :await_result => {
-        if heard != saves {
-          (names, problems) = judge(files, size_limit)
-          if problems.is_empty() {
-            version += 1
-            in_force = "v{version}: {names.join(" ")}"
-            expect await_for(edit watcher, 2s) == in_force
-          } else {
-            expect await_for(edit watcher, 2s) == problems.join("; ")
-          }
-
-          heard = saves
-        }
-
-        expect await_for(edit watcher, 2s) == "nothing"
-      }
-    }
-
-    expect summary_in_force(watcher) == in_force
-  }
-}
-
-test "whatever fails, only whole configs are applied, in order, and the last one arrives" {
-  var watcher = watch_good_files()
-  (during, _) = simulate(
-    () => tasks.all(
-      () => [1, 2, 3].map(_ => await_for(edit watcher, 2s)),
-      () => for pool in ["second", "third"] {
-        save_route(pool)
-        sim.sleep(300ms)
-        save_pool(pool)
-        sim.sleep(1100ms)
-      },
-    )
-  )
-  updates = during + [1, 2, 3].map(_ => await_for(edit watcher, 2s))
-
-  expect updates.filter(update => update.starts_with("v")) is ["v2: third shop"]
-    | ["v2: second shop", "v3: third shop"]
-  expect watcher.current()?.sections[0].name == "third"
 }
