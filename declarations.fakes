@@ -1,9 +1,13 @@
 // The declarations of a small router, which several modules' tests share.
 
 pub const router_rules: List<ReferenceRule> = [
-  ReferenceRule { from_kind: "route", key: "pool", to_kind: "pool" },
-  ReferenceRule { from_kind: "route", key: "tier", to_kind: "tier" },
+  reference_rule("route", "pool", "pool"),
+  reference_rule("route", "tier", "tier"),
 ]
+
+pub fn reference_rule(from_kind: Str, key: Str, to_kind: Str) -> ReferenceRule {
+  ReferenceRule { from_kind, key, to_kind }
+}
 
 pub fn router_kinds(
   rate: Allowed = :number(1, 10_000),

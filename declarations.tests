@@ -4,7 +4,7 @@ fn verdict(kinds: [DeclaredKind], rules: [ReferenceRule] = router_rules) -> Text
 }
 
 fn verdict_with_rule(from_kind: Str, key: Str, to_kind: Str) -> Text {
-  verdict(router_kinds(), router_rules + [ReferenceRule { from_kind, key, to_kind }])
+  verdict(router_kinds(), router_rules + [reference_rule(from_kind, key, to_kind)])
 }
 
 test "there has to be a kind, though it needs no keys" {

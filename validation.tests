@@ -1,25 +1,9 @@
-import ./declarations { DeclaredKey, optional_key }
+import ./declarations { DeclaredKey, optional_key, reference_rule, router_rules }
 import ./tests/character_model { all_characters, is_blank, shows }
-import ./snapshot { File }
 import ./syntax { Place, Setting }
 
-const route_rules: List<ReferenceRule> = [
-  ReferenceRule { from_kind: "route", key: "pool", to_kind: "pool" },
-  ReferenceRule { from_kind: "route", key: "tier", to_kind: "tier" },
-  ReferenceRule { from_kind: "pool", key: "fallback", to_kind: "pool" },
-]
-
-fn check_texts(texts: [(Str, Str)]) -> Checked {
-  files = texts.map(((name, text)) => File { name, contents: copy text.bytes })
-  check(Snapshot { files }, route_rules)
-}
-
-fn messages(texts: [(Str, Str)]) -> List<Text> {
-  check_texts(texts).problems.map(problem => "{problem}")
-}
-
 test "a reference may lead to any file of the set" {
-  checked = check_texts([
+  checked = check_files([
     ("pools.conf", "[pool web]"),
     ("routes.conf", "[route shop]\npool = web\ntier = gold"),
     ("tiers.conf", "[tier gold]"),
@@ -29,32 +13,25 @@ test "a reference may lead to any file of the set" {
 }
 
 test "every problem is listed, by file and line" {
-  expect messages([
+  files: List<(Str, [u8])> = [
     ("pools.conf", "[pool web]\nfallback = spare\noops\n[pool web]"),
     ("routes.conf", "[route shop]\npool = api\ntier = gold\n[route blog]\npool = api\n[pool web]"),
-  ])
-    == [
-      `pools.conf:2: pool "spare" isn't defined`,
-      "pools.conf:3: expected `key = value`",
-      `pools.conf:4: pool "web" is already defined at pools.conf:1`,
-      `routes.conf:2: pool "api" isn't defined`,
-      `routes.conf:3: tier "gold" isn't defined`,
-      `routes.conf:5: pool "api" isn't defined`,
-      `routes.conf:6: pool "web" is already defined at pools.conf:1`,
-    ]
+  ]
+
+  expect messages(files, router_rules + [reference_rule("pool", "fallback", "pool")]) == [
+    `pools.conf:2: pool "spare" isn't defined`,
+    "pools.conf:3: expected `key = value`",
+    `pools.conf:4: pool "web" is already defined at pools.conf:1`,
+    `routes.conf:2: pool "api" isn't defined`,
+    `routes.conf:3: tier "gold" isn't defined`,
+    `routes.conf:5: pool "api" isn't defined`,
+    `routes.conf:6: pool "web" is already defined at pools.conf:1`,
+  ]
 }
 
 test "problems are in order of file and then of line number, whatever their kind" {
   first = "[pool web]\n[route shop]{"\n".repeat(7)}pool = api\n[pool web]\noops"
-  snapshot = Snapshot {
-    files: [
-      File { name: "a.conf", contents: copy first.bytes },
-      File { name: "c.conf", contents: copy "oops\n[pool web]".bytes },
-    ],
-    unreadable: [Unreadable { file: "b.conf", reason: :denied }],
-  }
-
-  expect check(snapshot, route_rules).problems.map(problem => "{problem}") == [
+  expect messages([("a.conf", first), ("c.conf", "oops\n[pool web]")], denied: ["b.conf"]) == [
     `a.conf:9: pool "api" isn't defined`,
     `a.conf:10: pool "web" is already defined at a.conf:1`,
     "a.conf:11: expected `key = value`",
@@ -76,21 +53,18 @@ test "each value of a repeated key is checked" {
 }
 
 test "a rule that's given twice doesn't repeat a problem" {
-  file = File { name: "a.conf", contents: copy "[route shop]\npool = web".bytes }
-  expect check(Snapshot { files: [file] }, route_rules + route_rules).problems.size == 1
+  expect messages([("a.conf", "[route shop]\npool = web")], router_rules + router_rules).size == 1
 }
 
 test "a key that two rules name has to resolve under both" {
-  rules =
-    ["tier", "pool"].map(kind => ReferenceRule { from_kind: "route", key: "pool", to_kind: kind })
+  rules = [reference_rule("route", "pool", "tier"), reference_rule("route", "pool", "pool")]
   (sections, expected): (Str, List<Text>) = each(
     ("", [`a.conf:2: tier "web" isn't defined`, `a.conf:2: pool "web" isn't defined`]),
     ("[pool web]\n", [`a.conf:2: tier "web" isn't defined`]),
     ("[pool web]\n[tier web]\n", []),
   )
 
-  file = File { name: "a.conf", contents: concat(["[route shop]\npool = web\n", sections]) }
-  expect check(Snapshot { files: [file] }, rules).problems.map(problem => "{problem}") == expected
+  expect messages([("a.conf", "[route shop]\npool = web\n{sections}")], rules) == expected
 }
 
 test "a key is a reference only in the kind of section that its rule names" {
@@ -98,7 +72,8 @@ test "a key is a reference only in the kind of section that its rule names" {
 }
 
 test "sections of different kinds may share a name, and references may form a cycle" {
-  expect messages([("a.conf", "[tier a]\n[pool a]\nfallback = b\n[pool b]\nfallback = a")]) == []
+  text = "[tier a]\n[pool a]\nfallback = b\n[pool b]\nfallback = a"
+  expect messages([("a.conf", text)], [reference_rule("pool", "fallback", "pool")]) == []
 }
 
 test "a section doesn't carry on into the next file" {
@@ -112,18 +87,13 @@ test "a set needs a file, though that may be empty" {
 }
 
 test "a file that can't be read rejects the set, and the others are still checked" {
-  snapshot = Snapshot {
-    files: [File { name: "a.conf", contents: copy "[route shop]\npool = web".bytes }],
-    unreadable: [Unreadable { file: "b.conf", reason: :denied }],
-  }
-
-  expect check(snapshot, route_rules).problems.map(problem => "{problem}")
+  expect messages([("a.conf", "[route shop]\npool = web")], denied: ["b.conf"])
     == [`a.conf:2: pool "web" isn't defined`, "b.conf can't be read: access is denied"]
 }
 
 test "a folder that can't be read isn't called empty" {
   failure = Unreadable { file: none, reason: :missing }
-  expect check(Snapshot { unreadable: [failure] }, route_rules).problems == [:unreadable(failure)]
+  expect check(Snapshot { unreadable: [failure] }, router_rules).problems == [:unreadable(failure)]
 }
 
 test "text that's read differently from how it looks doesn't hide a broken reference" {
@@ -192,22 +162,21 @@ test "a vertical tab isn't trimmed from a line, but a form feed is" {
 test "a form feed at a line's end, a Latin-1 comment and other invisible characters are fine" {
   value = "a\tb\u{a0}c\u{200d}d\u{2800}"
   contents = concat(["\u{feff}[pool web]\r\n\u{c}\r\n# caf", [0xe9], "\r\nnote = {value}\r\n"])
-  checked = check(Snapshot { files: [File { name: "a.conf", contents }] }, route_rules)
+  checked = check_files([("a.conf", contents)])
   expect checked.problems == []
   expect checked.sections.flat_map(section => copy section.settings)
     == [Setting { key: "note", value, place: Place { file: "a.conf", line: 4 } }]
 }
 
 test "a line end in a file's name prints as an escape, but the name is kept as it is" {
-  files = [("pools.conf", "[pool web]\n"), ("x\ny.conf", "[pool web]\n")]
+  files: List<(Str, [u8])> = [("pools.conf", "[pool web]\n"), ("x\ny.conf", "[pool web]\n")]
   expect messages(files) == [`x\ny.conf:1: pool "web" is already defined at pools.conf:1`]
-  expect check_texts(files).problems is [:duplicate(again)] and again.place.file == "x\ny.conf"
+  expect check_files(files).problems is [:duplicate(again)] and again.place.file == "x\ny.conf"
 }
 
 test "a CR in the kind that a rule refers to prints as an escape" {
-  rule = ReferenceRule { from_kind: "route", key: "pool", to_kind: "po\rol" }
-  file = File { name: "a.conf", contents: copy "[route r]\npool = x\n".bytes }
-  expect check(Snapshot { files: [file] }, [rule]).problems.map(problem => "{problem}")
+  rule = reference_rule("route", "pool", "po\rol")
+  expect messages([("a.conf", "[route r]\npool = x\n")], [rule])
     == [`a.conf:2: po\rol "x" isn't defined`]
 }
 
@@ -266,14 +235,13 @@ test "any problem prints as nothing but spaces and characters that show" (proble
 // Declares routes whose keys all name tiers, and have these defaults.
 fn messages_with_defaults(text: Str, defaults: [(Str, Str)]) -> List<Text> {
   keys = defaults.map(((key, value)) => DeclaredKey { ..optional_key(key), default: value })
-  rules = keys.map(key => ReferenceRule { from_kind: "route", key: key.name, to_kind: "tier" })
+  rules = keys.map(key => reference_rule("route", key.name, "tier"))
   kinds: List<DeclaredKind> = [
     DeclaredKind { name: "route", is_required: true, keys },
     DeclaredKind { name: "tier", is_required: false, keys: [] },
   ]
 
-  file = File { name: "a.conf", contents: copy text.bytes }
-  check(Snapshot { files: [file] }, rules, kinds).problems.map(problem => "{problem}")
+  messages([("a.conf", text)], rules, kinds)
 }
 
 test "defaults that name the same missing section are one problem in each section" {

@@ -4,7 +4,7 @@ import io
 import system { FakeDisk }
 import tasks
 import ../declarations {
-  DeclaredKind, kinds_with_defaults, required_key, router_kinds, router_rules,
+  DeclaredKind, kinds_with_defaults, reference_rule, required_key, router_kinds, router_rules,
 }
 import ../hotconfig {
   Watcher, await_for, default_size_limit, expect_problems, summary, test_timing, too_large,
@@ -100,7 +100,7 @@ fn Watcher.settings_of(self, name: Str) -> List<Text> {
 
 test "bad declarations are refused when the watcher is made" {
   kinds = router_kinds()
-  fallback = ReferenceRule { from_kind: "pool", key: "fallback", to_kind: "pool" }
+  fallback = reference_rule("pool", "fallback", "pool")
   expect make_watcher([]) fails :no_kinds
   expect make_watcher(router_kinds(rate: :number(5, 4))) fails :reversed_bounds("tier", "rate")
   expect make_watcher(kinds + [kinds[1]]) fails :kind_twice("pool")
