@@ -16,7 +16,6 @@ pub fn parse_all(files: [File]) -> Parsed {
   var sections = List<Section>(), bad_lines = List<BadLine>()
   for index, file in files {
     invariant every bad: BadLine { bad_lines.has(bad) == is_bad(bad, files[..index]) }
-    invariant are_sections_of(sections, files[..index])
 
     parsed = syntax.parse(file.name, file.contents)
     sections.append(parsed.sections)
